@@ -1,0 +1,144 @@
+// A program log that can't break the station's rules. It's one list of slots for the whole week, so
+// the rules know nothing of hours or days.
+import json { Json }
+import ./songs { Song }
+
+pub type RunLimit = Int where it >= 1
+pub type Separation = Int where it >= 0
+
+pub data Rules is Json {
+  max_tempo_run: RunLimit,
+  max_voice_run: RunLimit,
+  artist_separation: Separation,  // the fewest slots between two songs by one artist
+}
+
+pub table Rule      | title: Str {
+  tempo_run         | "tempo run"
+  voice_run         | "voice run"
+  artist_separation | "artist separation"
+}
+
+// What a run of songs can have in common.
+type Aspect = tempo | voice
+
+// A slot that's none was left empty.
+pub type ProgramLog { pub readonly rules: Rules, pub readonly slots: List<Frozen<Song>?> }
+  claim has_no_long_run(@slots, :tempo, @rules.max_tempo_run)
+  claim has_no_long_run(@slots, :voice, @rules.max_voice_run)
+  claim keeps_artists_apart(@slots, @rules.artist_separation)
+
+pub fn ProgramLog.new(rules: Rules) -> ProgramLog { ProgramLog { rules, slots: [] } }
+
+// Returns true if the song would break the rule in the next slot. It only looks as far back as the
+// rule reaches.
+pub fn ProgramLog.would_break(self, rule: Rule, song: Song) -> Bool {
+  claim result == match rule {
+    :tempo_run => counted_run(@slots, :tempo, song) + 1 > @rules.max_tempo_run
+    :voice_run => counted_run(@slots, :voice, song) + 1 > @rules.max_voice_run
+    :artist_separation => any at in 0..@slots.size {
+      is_by_artist_of(@slots[at], song) and @slots.size - at - 1 < @rules.artist_separation
+    }
+  }
+
+  match rule {
+    :tempo_run => ends_with_run(@slots, :tempo, song, @rules.max_tempo_run)
+    :voice_run => ends_with_run(@slots, :voice, song, @rules.max_voice_run)
+    :artist_separation => @recent_play(song) is not none
+  }
+}
+
+pub fn ProgramLog.fits(self, song: Song) -> Bool {
+  claim result == every rule: Rule { not @would_break(rule, song) }
+
+  not @would_break(:tempo_run, song)
+    and not @would_break(:voice_run, song)
+    and not @would_break(:artist_separation, song)
+}
+
+// Puts the song in the next slot, unless that would break a rule.
+pub fn ProgramLog.try_add(edit self, song: Frozen<Song>) -> Bool {
+  claim result == (old self).fits(song.value)
+  claim @slots == if result { old @slots + [some(song)] } else { old @slots }
+
+  if not @fits(song.value) { return false }
+  @slots.push(song)
+  true
+}
+
+pub fn ProgramLog.add_empty(edit self) { @slots.push(none) }
+
+pub fn ProgramLog.remove_last(edit self) { _ = @slots.pop() }
+
+// Returns the slot where the song's artist played too recently for the song to go next.
+fn ProgramLog.recent_play(self, song: Song) -> Int? {
+  for at in max(@slots.size - @rules.artist_separation, 0)..@slots.size {
+    if @slots[at] is some(played) and played.artist_key == song.artist_key { return at }
+  }
+
+  none
+}
+
+// Returns true if each of the last `length` slots sounds like the song.
+fn ends_with_run(slots: [Frozen<Song>?], aspect: Aspect, song: Song, length: RunLimit) -> Bool {
+  claim result == (counted_run(slots, aspect, song) >= length)
+
+  if slots.size < length { return false }
+  for at in reverse slots.size - length..slots.size {
+    played = slots[at] else return false
+    is_alike = match aspect {
+      :tempo => played.sound.tempo == song.sound.tempo
+      :voice => played.sound.voice == song.sound.voice
+    }
+
+    if not is_alike { return false }
+  }
+
+  true
+}
+
+// ## The rules, as the claims state them
+
+spec fn sounds_like(slot: Frozen<Song>?, aspect: Aspect, song: Song) -> Bool {
+  slot is some(played) and match aspect {
+    :tempo => played.sound.tempo == song.sound.tempo
+    :voice => played.sound.voice == song.sound.voice
+  }
+}
+
+spec fn is_by_artist_of(slot: Frozen<Song>?, song: Song) -> Bool {
+  slot is some(played) and played.artist_key == song.artist_key
+}
+
+// Counts through the whole log from its start. Each slot that sounds like the song adds one, and
+// any other slot sets the count back to zero.
+spec fn counted_run(slots: [Frozen<Song>?], aspect: Aspect, song: Song) -> Int {
+  claim 0 <= result <= slots.size
+  claim every at in slots.size - result..slots.size { sounds_like(slots[at], aspect, song) }
+  claim result == slots.size or not sounds_like(slots[slots.size - result - 1], aspect, song)
+
+  last = slots.last() else return 0
+  if sounds_like(last, aspect, song) {
+    counted_run(slots[..slots.size - 1], aspect, song) + 1
+  } else {
+    0
+  }
+}
+
+// No song comes straight after `limit` others that sound like it.
+spec fn has_no_long_run(slots: [Frozen<Song>?], aspect: Aspect, limit: RunLimit) -> Bool {
+  every last in limit..slots.size {
+    if slots[last] is some(song) {
+      any at in last - limit..last { not sounds_like(slots[at], aspect, song.value) }
+    }
+  }
+}
+
+spec fn keeps_artists_apart(slots: [Frozen<Song>?], separation: Int) -> Bool {
+  every later in 0..slots.size {
+    every earlier in 0..later {
+      if slots[later] is some(song) and is_by_artist_of(slots[earlier], song.value) {
+        later - earlier - 1 >= separation
+      }
+    }
+  }
+}

@@ -1,0 +1,64 @@
+// Songs and rules for tests, and a plain model of the rules.
+import ./program_log { Rule, Rules }
+import ./songs { Song }
+import ./sound_codes { Sound }
+
+// Makes a song from three letters: its artist, its tempo and its voice type. "Afm" is a fast male
+// vocal by A. Anything after those tells it from others of its kind.
+pub fn song_of(id: Str) -> Frozen<Song> {
+  sound = Sound { tempo: id[1..2], voice: id[2..3] }
+  Frozen.of(Song(id, title: "Song {id}", artist: id[..1], sound_code: id[1..3], sound))
+}
+
+pub fn rules_of(tempo: Int = 99, voice: Int = 99, separation: Int = 0) -> Rules {
+  Rules { max_tempo_run: tempo, max_voice_run: voice, artist_separation: separation }
+}
+
+// There are few of everything, so that generated songs often clash.
+pub type Artist = a | b | c | d
+pub data SmallSong { artist: Artist, is_fast: Bool, is_male: Bool }
+
+pub fn SmallSong.id(self) -> Text {
+  "{@artist.name}{if @is_fast { "f" } else { "s" }}{if @is_male { "m" } else { "i" }}"
+}
+
+pub type SmallRules = Rules
+  where it.max_tempo_run <= 3 and it.max_voice_run <= 3 and it.artist_separation <= 3
+
+// Returns true if the rule is broken anywhere in a log of such ids, where "-" is an empty slot. It
+// counts from the start of the log, and shares no code with the program.
+pub fn is_broken(rule: Rule, rules: Rules, ids: [Text]) -> Bool {
+  match rule {
+    :tempo_run => longest_run(ids, letter: 1) > rules.max_tempo_run
+    :voice_run => longest_run(ids, letter: 2) > rules.max_voice_run
+    :artist_separation => has_close_artists(ids, rules.artist_separation)
+  }
+}
+
+pub fn obeys(rules: Rules, ids: [Text]) -> Bool {
+  Rule.all.all(rule => not is_broken(rule, rules, ids))
+}
+
+fn longest_run(ids: [Text], letter: Int) -> Int {
+  var longest = 0, run = 0
+  for at, id in ids {
+    if id == "-" {
+      run = 0
+      continue
+    }
+
+    run = if run > 0 and ids[at - 1][letter] == id[letter] { run + 1 } else { 1 }
+    longest = max(longest, run)
+  }
+
+  longest
+}
+
+fn has_close_artists(ids: [Text], separation: Int) -> Bool {
+  for at, id in ids {
+    slots_after = ids[at + 1..].first_items(separation)
+    if id != "-" and slots_after.any(other => other[0] == id[0]) { return true }
+  }
+
+  false
+}
