@@ -1,12 +1,18 @@
 // Fills a log's slots in order. This module only proposes songs, and the ProgramLog decides whether
 // each may go in.
+//
+// When no song fits a slot, it goes back by conflict-directed backjumping: straight to the latest
+// slot that had a part in the dead end. Going back one slot at a time would spend the whole limit
+// on songs that have nothing to do with an artist who played ten slots ago.
 import ./clocks { Category }
 import ./program_log { ProgramLog, Rule, Rules }
 import ./songs { Song }
+import ./station { StepLimit }
 
 // What there is to fill, and with what.
 pub data Job {
   rules: Rules,
+  max_steps_back: StepLimit,  // for each blocked slot
   slots: List<Category>,
   song_ids: Map<Category, List<Text>>,  // has every slot's category
 }
@@ -17,11 +23,19 @@ pub data Gap { at: Int, usable_songs: Int, ruled_out: List<(Rule, Int)> }
 
 pub data Filled { log: ProgramLog, gaps: List<Gap> }
 
+// How far the search has got at one slot.
+data Attempt {
+  turn: Int = 0,  // the position in the rotation of the slot's song, or of the next one to try
+  suspects: Set<Int> = Set(),  // earlier slots that had a part in the dead ends of the songs tried
+}
+
 type Filler {
   slots: [Category],
   log: ProgramLog,
   gaps: List<Gap> = [],
   rotations: Map<Category, List<Frozen<Text>>>,  // song ids, starting with the longest rested
+  attempts: List<Attempt>,                       // one for each slot
+  given_up: Set<Int> = Set(),                    // slots that may stay empty
 }
 
 // `look_up` returns none for a song that can't be used. It's only called for a song whose turn has
@@ -33,7 +47,18 @@ pub fn fill<E>(job: Job, look_up: fn(Str) -> Frozen<Song>? fails E) -> Filled {
 
   var filler = Filler(job)
   while filler.next_slot() < job.slots.size {
-    if not filler.place_song(look_up) { filler.leave_empty(look_up) }
+    invariant filler.log.rules == job.rules and filler.next_slot() <= job.slots.size
+
+    if filler.advance(look_up) { continue }
+
+    // Going back is tried on a copy, so that the earlier choices stand if it doesn't help.
+    var trial = copy filler
+    if trial.unblock(job.max_steps_back, look_up) {
+      filler = trial
+    } else {
+      filler.given_up.add(filler.next_slot())
+      filler.leave_empty(look_up)
+    }
   }
 
   Filled { log: filler.log, gaps: filler.gaps }
@@ -42,20 +67,48 @@ pub fn fill<E>(job: Job, look_up: fn(Str) -> Frozen<Song>? fails E) -> Filled {
 fn Filler.new(job: Job) -> Filler {
   var rotations = Map<Category, List<Frozen<Text>>>()
   for category, ids in job.song_ids { rotations[category] = ids.map(id => Frozen.of(id)) }
-  Filler { slots: job.slots, log: ProgramLog(job.rules), rotations }
+  Filler {
+    slots: job.slots,
+    log: ProgramLog(job.rules),
+    rotations,
+    attempts: List.filled(job.slots.size, Attempt {}),
+  }
 }
 
 fn Filler.next_slot(self) -> Int { @log.slots.size }
 
-// Fills the next slot with the first song that fits, and sends it to the back of its rotation.
-// Returns false if none fits.
+// Returns the usable songs of the next slot's category.
+fn Filler.candidates<E>(self, look_up: fn(Str) -> Frozen<Song>? fails E) -> List<Frozen<Song>> {
+  @rotations[@slots[@next_slot()]].filter_map(id => look_up(id.value))
+}
+
+// ## Going forward
+
+// Settles the next slot, or returns false at a dead end. The search may come to a slot again after
+// giving up on it. It then gets a song if one fits now, and a new report if none does.
+fn Filler.advance<E>(edit self, look_up: fn(Str) -> Frozen<Song>? fails E) -> Bool {
+  claim @log.rules == old @log.rules
+  claim if succeeds {
+    @next_slot() == old @next_slot() + if result { 1 } else { 0 }
+  }
+
+  if @place_song(look_up) { return true }
+
+  may_stay_empty = @given_up.has(@next_slot()) and @attempts[@next_slot()].turn == 0
+  if may_stay_empty { @leave_empty(look_up) }
+  may_stay_empty
+}
+
+// Fills the next slot with the first untried song that fits, and sends it to the back of its
+// rotation. Returns false if none fits.
 fn Filler.place_song<E>(edit self, look_up: fn(Str) -> Frozen<Song>? fails E) -> Bool {
-  edit rotation =
-    @rotations.get(@slots[@next_slot()]) else panic("a job lists every slot's category")
-  for turn in 0..rotation.size {
+  at = @next_slot()
+  edit rotation = @rotations[@slots[at]]
+  for turn in @attempts[at].turn..rotation.size {
     song = look_up(rotation[turn].value) else continue
     if @log.try_add(song) {
       rotation.push(rotation.remove(turn))
+      @attempts[at].turn = turn
       return true
     }
   }
@@ -64,7 +117,7 @@ fn Filler.place_song<E>(edit self, look_up: fn(Str) -> Frozen<Song>? fails E) ->
 }
 
 fn Filler.leave_empty<E>(edit self, look_up: fn(Str) -> Frozen<Song>? fails E) {
-  candidates = @rotations[@slots[@next_slot()]].filter_map(id => look_up(id.value))
+  candidates = @candidates(look_up)
   var ruled_out = List<(Rule, Int)>()
   for rule in Rule.all {
     count = candidates.count(song => @log.would_break(rule, song.value))
@@ -74,4 +127,67 @@ fn Filler.leave_empty<E>(edit self, look_up: fn(Str) -> Frozen<Song>? fails E) {
   ruled_out.sort_by(((_, count)) => -count)
   @gaps.push(Gap { at: @next_slot(), usable_songs: candidates.size, ruled_out })
   @log.add_empty()
+}
+
+// ## Going back
+
+// Changes earlier choices until the next slot is filled. Returns false, with the search left
+// partway, if that takes more than `max_steps` or no change could help.
+fn Filler.unblock<E>(
+  edit self,
+  max_steps: StepLimit,
+  look_up: fn(Str) -> Frozen<Song>? fails E,
+) -> Bool {
+  claim Filler.step_back.calls.size <= max_steps
+  claim @log.rules == old @log.rules
+  claim if succeeds and result { @next_slot() == old @next_slot() + 1 }
+
+  blocked = @next_slot()
+  var steps = 0
+  while @next_slot() <= blocked {
+    invariant Filler.step_back.calls.size == steps and steps <= max_steps
+    invariant @log.rules == old @log.rules and @next_slot() <= blocked + 1
+
+    if @advance(look_up) { continue }
+
+    var suspects = @suspects(look_up)
+    culprit = suspects.keys().max() else return false
+    while @next_slot() > culprit {
+      invariant Filler.step_back.calls.size == steps and steps <= max_steps
+      invariant @log.rules == old @log.rules and @next_slot() <= blocked
+
+      if steps == max_steps { return false }
+      @step_back()
+      steps += 1
+    }
+
+    _ = suspects.swap_remove(culprit)
+    @attempts[culprit].suspects.add_all(suspects)
+    @attempts[culprit].turn += 1
+  }
+
+  true
+}
+
+// Returns the earlier slots that had a part in the dead end at the next slot.
+fn Filler.suspects<E>(self, look_up: fn(Str) -> Frozen<Song>? fails E) -> Set<Int> {
+  var suspects = copy @attempts[@next_slot()].suspects
+  for song in @candidates(look_up) { suspects.extend(@log.slots_against(song.value)) }
+  suspects
+}
+
+// Forgets what was tried at the next slot, and reopens the one before it.
+fn Filler.step_back(edit self) {
+  @attempts[@next_slot()] = Attempt {}
+
+  at = @next_slot() - 1
+  if @log.slots[at] is none {
+    _ = @gaps.pop()
+  } else {
+    edit rotation = @rotations[@slots[at]]
+    id = rotation.pop() else panic("the latest song is at the back of its rotation")
+    rotation.insert(@attempts[at].turn, id)
+  }
+
+  @log.remove_last()
 }

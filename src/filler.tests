@@ -1,9 +1,10 @@
-import ./samples { SmallRules, SmallSong, is_broken, obeys, rules_of, song_of }
+import random
+import ./samples { Artist, SmallRules, SmallSong, is_broken, obeys, rules_of, song_of }
 
 // Each slot is given as the ids of its category's songs, which are also that category's name.
-fn job_of(rules: Rules, slots: [Text]) -> Job {
+fn job_of(rules: Rules, slots: [Text], max_steps_back: Int = 100) -> Job {
   song_ids = Map<Category, List<Text>>.of(slots, slot => (slot, ids_in(slot)))
-  Job { rules, slots: slots.map(slot => slot), song_ids }
+  Job { rules, max_steps_back, slots: slots.map(slot => slot), song_ids }
 }
 
 fn ids_in(category: Str) -> List<Text> {
@@ -54,6 +55,52 @@ test "a category with no usable song leaves its slots empty" {
   expect filled.gaps == [Gap { at: 0, usable_songs: 0, ruled_out: [] }]
 }
 
+// ## Going back
+
+test "an earlier choice is changed to fill a blocked slot" {
+  expect fill_sample(job_of(rules_of(tempo: 1), ["Afm Bsm", "Cfm"])).summary() == "Bsm Cfm"
+  expect fill_sample(job_of(rules_of(voice: 2), ["Afm Bfi", "Cfm", "Dfm"])).summary()
+    == "Bfi Cfm Dfm"
+}
+
+test "each slot that's reopened is one step, and those between aren't varied" {
+  slots: List<Text> = ["Afm Bfm", "Cfm Dfm Efm", "Ffm Gfm Hfm", "Afm"]
+  rules = rules_of(separation: 3)
+  expect fill_sample(job_of(rules, slots, max_steps_back: 3)).summary() == "Bfm Cfm Ffm Afm"
+  expect fill_sample(job_of(rules, slots, max_steps_back: each(0..3))).summary() == "Afm Cfm Ffm -"
+}
+
+test "when the limit runs out, the earlier choices and their rotation stand" {
+  first = "Afm Bfm Cfm Dsm"
+  slots: List<Text> = [first, "Efm", "nothing", first]
+  rules = rules_of(tempo: 1)
+  expect fill_sample(job_of(rules, slots, max_steps_back: 3)).summary() == "Dsm Efm - Afm"
+
+  filled = fill_sample(job_of(rules, slots, max_steps_back: 2))
+  expect filled.summary() == "Afm - - Bfm"
+  expect filled.gaps[0] == Gap { at: 1, usable_songs: 1, ruled_out: [(:tempo_run, 1)] }
+}
+
+test "each blocked slot gets the whole limit" {
+  slots: List<Text> = ["Afm Bsm", "Cfm", "nothing", "Dfm Esm", "Cfm"]
+  expect fill_sample(job_of(rules_of(tempo: 1), slots, max_steps_back: 1)).summary()
+    == "Bsm Cfm - Esm Cfm"
+}
+
+test "going back passes over an empty slot, which is still reported" {
+  filled = fill_sample(job_of(rules_of(separation: 2), ["Afm Bfm", "nothing", "Afm"]))
+  expect filled.summary() == "Bfm - Afm" and filled.gaps.map(gap => gap.at) == [1]
+}
+
+test "a slot that was given up is filled if a later change frees it" {
+  slots: List<Text> = ["Afm Bsm", "Cfm Dfm Efm Ffm", "Gfm"]
+  rules = rules_of(tempo: 2, separation: 3)
+  expect fill_sample(job_of(rules, slots, max_steps_back: 3)).summary() == "Afm Cfm -"
+
+  filled = fill_sample(job_of(rules, slots + ["Asi"], max_steps_back: 3))
+  expect filled.summary() == "Bsm Cfm Gfm Asi" and filled.gaps == []
+}
+
 // ## Generated jobs
 
 type SmallCategory = List<SmallSong> where it.size <= 4
@@ -61,14 +108,14 @@ type SmallSlot = Int where 0 <= it <= 3
 type SmallSlots = List<SmallSlot> where it.size <= 12
 data SmallJob { rules: SmallRules, categories: [SmallCategory; 4], slots: SmallSlots }
 
-fn SmallJob.job(self) -> Job {
+fn SmallJob.job(self, max_steps_back: Int) -> Job {
   names = @categories.map(songs => if songs.is_empty() {
     "nothing"
   } else {
     songs.map(song => song.id()).join(" ")
   })
 
-  job_of(@rules, @slots.map(slot => names[slot]))
+  job_of(@rules, @slots.map(slot => names[slot]), max_steps_back)
 }
 
 // Expects that the log obeys the rules, that each song is from its slot's category, and that each
@@ -97,7 +144,39 @@ fn expect_sound(job: Job, filled: Filled) {
   expect filled.gaps == gaps
 }
 
-test "any log obeys the rules, and reports just its empty slots" (small: SmallJob) {
-  job = small.job()
+test "any log obeys the rules, and reports just its empty slots" (
+  small: SmallJob,
+  max_steps_back: u8,
+) {
+  job = small.job(max_steps_back)
   expect_sound(job, fill_sample(job))
+}
+
+// Tries every way to fill the rest of the log.
+fn can_be_finished(job: Job, ids: [Text]) -> Bool {
+  if not obeys(job.rules, ids) { return false }
+  next = job.slots.get(ids.size) else return true
+  ids_in(next).any(id => can_be_finished(job, ids + [id]))
+}
+
+test "with no limit, a log is full whenever a full one exists" (seed: u32) {
+  // Generated lists are mostly too short to need going back, so this draws fuller ones.
+  var rng = random.new(seed)
+  for _ in 0..20 {
+    rules = rules_of(tempo: 1 + rng.below(3), voice: 1 + rng.below(3), separation: rng.below(4))
+    categories = List.filled_by(4, _ => List.filled_by(3, _ => random_id(edit rng)).join(" "))
+    slots = List.filled_by(9, _ => categories[rng.below(4)])
+    job = job_of(rules, slots, max_steps_back: Int.max_value())
+    filled = fill_sample(job)
+    expect_sound(job, filled)
+    expect filled.gaps.is_empty() == can_be_finished(job, [])
+
+    limited = Job { ..job, max_steps_back: rng.below(12) }
+    expect_sound(limited, fill_sample(limited))
+  }
+}
+
+fn random_id(edit rng: random.Rng) -> Text {
+  artist = Artist.all[rng.below(4)]
+  SmallSong { artist, is_fast: rng.below(2) == 0, is_male: rng.below(2) == 0 }.id()
 }

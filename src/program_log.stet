@@ -69,6 +69,22 @@ pub fn ProgramLog.add_empty(edit self) { @slots.push(none) }
 
 pub fn ProgramLog.remove_last(edit self) { _ = @slots.pop() }
 
+// Returns slots whose songs are enough to keep this one out of the next slot, or an empty list if
+// it fits. It won't fit until one of them changes.
+pub fn ProgramLog.slots_against(self, song: Song) -> List<Int> {
+  if @recent_play(song) is some(at) { return [at] }
+
+  run_length = if @would_break(:tempo_run, song) {
+    @rules.max_tempo_run
+  } else if @would_break(:voice_run, song) {
+    @rules.max_voice_run
+  } else {
+    0
+  }
+
+  List.filled_by(run_length, back => @slots.size - 1 - back)
+}
+
 // Returns the slot where the song's artist played too recently for the song to go next.
 fn ProgramLog.recent_play(self, song: Song) -> Int? {
   for at in max(@slots.size - @rules.artist_separation, 0)..@slots.size {
