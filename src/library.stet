@@ -1,0 +1,79 @@
+// The station's library server, and what's remembered of its songs.
+import json { Json }
+import lru
+import rate_limit
+import unicode
+import web
+import ./songs { Song }
+import ./sound_codes { Codebook }
+
+// A song that has been forgotten is fetched again, so this only bounds the memory that's used.
+const default_cache_size = 100_000
+
+pub type SkipReason = not_found | no_artist | no_sound_code | undefined_sound_code(Text)
+
+pub type Library {
+  api: web.Client,
+  codebook: Codebook,
+  seen: lru.Lru<Text, Frozen<Song>>,
+  pub readonly skipped: Map<Text, SkipReason> = Map(),  // the songs that can't be used, by id
+}
+
+pub data LibraryFailure { message: Text }
+
+data Listing is Json { songs: List<Text> }
+data Metadata is Json { title: Text?, artist: Text?, sound_code: Text? }
+
+pub fn Library.new(
+  site: web.Site,
+  request_limit: rate_limit.WindowLimit,
+  codebook: Codebook,
+  cache_size: Int = default_cache_size,
+) -> Library {
+  // Every request only reads, so it's safe to send again. `max_rate` counts the retries too.
+  retry = web.Retry { max_attempts: 5, first_delay: 1s, max_delay: 8s }
+  Library {
+    api: web.Client { site, retry, max_rate: request_limit },
+    codebook,
+    seen: lru.Lru.new(max_entries: cache_size, max_weight: 0),
+  }
+}
+
+// Returns the ids of a category's songs, each once, in the server's order.
+pub fn Library.song_ids(self, category: Str) -> List<Text> {
+  listing = @api.get_json<Listing>("/songs?category={category}") catch e {
+    fail LibraryFailure { message: "can't list category \"{category}\": {e.operator_message()}" }
+  }
+
+  Set.of(listing.songs).keys()
+}
+
+// Returns none for a song that can't be used, and notes why in `skipped`.
+pub fn Library.song(edit self, id: Str) -> Frozen<Song>? {
+  if @seen.get(id) is some(song) { return song }
+  if @skipped.has(id) { return none }
+
+  song = Frozen.of(@fetch_song(id)) catch SkipReason(reason) {
+    @skipped[id] = reason
+    return none
+  }
+
+  _ = @seen.put(id, song, weight: 0)
+  song
+}
+
+// Only a 404 means that the song is gone. Skipping songs while the server is in trouble would give
+// a log that blames the rules for its empty slots.
+fn Library.fetch_song(self, id: Str) -> Song {
+  metadata = @api.get_json<Metadata>("/songs/{id}") catch e {
+    if e.cause is :missing { fail SkipReason.not_found }
+    fail LibraryFailure { message: "can't fetch song \"{id}\": {e.operator_message()}" }
+  }
+
+  artist = metadata.artist else fail SkipReason.no_artist
+  if unicode.trim(artist).is_empty() { fail SkipReason.no_artist }
+
+  code = metadata.sound_code else fail SkipReason.no_sound_code
+  sound = @codebook.read(code) else fail SkipReason.undefined_sound_code(code)
+  Song(id, title: metadata.title else "", artist, sound_code: code, sound)
+}

@@ -1,0 +1,116 @@
+// These tests script the library server's replies, on a simulated network and clock.
+import client
+import fake_net
+import test_peers { with_peers }
+import ./sound_codes { Sound }
+
+with fake_net, Http = client.new_pool(quiet: true)
+
+const fast_female = Sound { tempo: "fast", voice: "female" }
+const good_song = `{"title": "Dawn", "artist": "The Owls", "sound_code": "FF", "year": 1999}`
+
+data Reply { status: Int = 200, body: Text = good_song }
+data Request { path: Text, at_ms: Int }
+data Exchange { answer: Text, requests: List<Request> }
+
+fn Exchange.paths(self) -> List<Text> { @requests.map(request => request.path) }
+
+// Runs `ask` against a server that gives these replies in order, and then repeats the last. The
+// client may make three requests a second, and remembers two songs.
+fn exchange(
+  replies: [Reply],
+  ask: concurrent fn(edit Library) -> Text fails LibraryFailure,
+) -> Exchange {
+  site = web.site("http://library:80")
+  codebook = Codebook(["fast"], ["female"], Map.of_pairs([("FF", fast_female)]))
+  var requests = List<Request>()
+  outcome = with_peers(
+    1h,
+    [test_peers.Server { port: 80 }],
+    [],
+    (event, received) => {
+      message = test_peers.read_http_message(edit received) else return []
+      reply = replies[min(requests.size, replies.size - 1)]
+      requests.push(Request { path: message.words().list()[1], at_ms: event.at_ms })
+      test_peers.response_steps(5, reply.status, reply.body)
+    },
+    () => {
+      var library = Library(site, rate_limit.WindowLimit { n: 3, per: 1s }, codebook, cache_size: 2)
+      ask(edit library) catch e { e.message }
+    },
+  )
+  expect outcome.unfinished_steps.is_empty()
+  Exchange { answer: outcome.result else "no answer", requests }
+}
+
+// Looks up each of the ids, and returns the songs' titles and then the reasons for any skips.
+fn look_up(replies: [Reply], ids: Str) -> Exchange {
+  exchange(replies, library => {
+    var words = List<Text>()
+    for id in ids.words() { words.push(library.song(id)?.title else "-") }
+    for id, reason in library.skipped { words.push("{id}: {reason}") }
+    words.join(" ")
+  })
+}
+
+test "a category's songs are listed once each" {
+  listed = exchange(
+    [Reply { body: `{"songs": ["b", "a", "b"]}` }],
+    library => library.song_ids("R&B").join(" "),
+  )
+  expect listed.answer == "b a" and listed.paths() == ["/songs?category=R%26B"]
+}
+
+test "a category that the server doesn't know is a failure" {
+  listed = exchange([Reply { status: 404 }], library => library.song_ids("glod").join(" "))
+  expect listed.answer.starts_with(`can't list category "glod": `) and listed.answer.contains("404")
+}
+
+test "a song has its metadata, and its code's sound" {
+  _ = exchange([Reply {}], library => {
+    expect library.song("7") == Frozen.of(Song("7", "Dawn", "The Owls", "FF", fast_female))
+    ""
+  })
+}
+
+test "a song is fetched again only after it has been pushed out of memory" {
+  expect look_up([Reply {}], "a b a b a").paths() == ["/songs/a", "/songs/b"]
+  expect look_up([Reply {}], "a b a c a b").paths()
+    == ["/songs/a", "/songs/b", "/songs/c", "/songs/b"]
+}
+
+test "a song that can't be used is skipped, and only asked for once" {
+  (reply, reason) = each(
+    (Reply { status: 404 }, SkipReason.not_found),
+    (Reply { body: `{"sound_code": "FF"}` }, SkipReason.no_artist),
+    (Reply { body: `{"artist": " ", "sound_code": "FF"}` }, SkipReason.no_artist),
+    (Reply { body: `{"artist": "Bo", "sound_code": null}` }, SkipReason.no_sound_code),
+    (Reply { body: `{"artist": "Bo", "sound_code": "ff"}` }, SkipReason.undefined_sound_code("ff")),
+  )
+  looked_up = look_up([reply, Reply {}], "a b a")
+  expect looked_up.answer == "- Dawn - a: {reason}" and looked_up.requests.size == 2
+}
+
+test "a busy server is asked again" {
+  looked_up = look_up([Reply { status: 429 }, Reply { status: 503 }, Reply {}], "a")
+  expect looked_up.answer == "Dawn" and looked_up.requests.size == 3
+}
+
+test "a server in trouble is a failure, and not a reason to skip the song" {
+  (reply, attempts) = each(
+    (Reply { status: 503 }, 5),
+    (Reply { status: 500 }, 1),
+    (Reply { status: 403 }, 1),
+    (Reply { body: "<html>" }, 1),
+  )
+  looked_up = look_up([reply], "a b")
+  expect looked_up.answer.starts_with(`can't fetch song "a": `)
+  expect looked_up.requests.size == attempts
+}
+
+test "no second has more requests than the limit, counting retries" {
+  replies = [Reply {}, Reply { status: 503 }, Reply {}, Reply {}, Reply { status: 502 }, Reply {}]
+  times = look_up(replies, "a b c d e f g h i j k l").requests.map(request => request.at_ms)
+  expect times.size == 14 and times[13] < 8_000
+  for at in 3..times.size { expect times[at] - times[at - 3] >= 1_000 }
+}
