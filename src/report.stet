@@ -40,14 +40,15 @@ pub fn summary(slots: [Slot], gaps: [Gap]) -> Text {
     text.add("{slot.day()} {slot.date} {slot.time()} {category}: {reason_for(gap)}\n")
   }
 
-  text + "Filled {slots.size - gaps.size} of {slots.size.with_noun("slot", "slots")}.\n"
+  filled_count = slots.size - gaps.size
+  text + "Filled {filled_count.with_commas()} of {slots.size.with_noun("slot", "slots")}.\n"
 }
 
 fn reason_for(gap: Gap) -> Text {
   if gap.usable_songs == 0 { return "the category has no usable song" }
 
   total = gap.usable_songs.with_noun("song", "songs")
-  rules = gap.ruled_out.map(((rule, count)) => "{rule.title} ({count} of {total})")
+  rules = gap.ruled_out.map(((rule, count)) => "{rule.title} ({count.with_commas()} of {total})")
   "blocked by {rules.join(" and ")}"
 }
 

@@ -41,6 +41,16 @@ test "the summary lists each empty slot with its rules" {
   ]
 }
 
+test "large counts are all written with commas" {
+  slots = List.filled(2000, monday_slots(1)[0])
+  expect summary(slots, [Gap { at: 0, usable_songs: 1200, ruled_out: [(:tempo_run, 1200)] }])
+      .lines()
+    == [
+      "mon 2027-01-11 06:00 gold: blocked by tempo run (1,200 of 1,200 songs)",
+      "Filled 1,999 of 2,000 slots.",
+    ]
+}
+
 test skipped_song {
   "7", :not_found                 => `skipped song "7": the library server has no such song`
   "7", :no_artist                 => `skipped song "7": it has no artist`
