@@ -1,0 +1,105 @@
+#!/usr/bin/env python3
+# Fills whole weeks with the built program, over a real socket, and checks each log from its start.
+import csv
+import itertools
+import json
+import os
+import pathlib
+import subprocess
+import sys
+import time
+
+example = pathlib.Path(__file__).resolve().parent.parent / "example"
+sys.path.insert(0, str(example))
+import library
+
+server = library.serve(int(os.environ["PORT"]), {})
+
+
+def fill(name, songs, **changes):
+    """Runs the example station with these changes, and returns the log's checked rows."""
+    station = json.loads((example / "station.json").read_text())
+    station.update(changes, request_limit={"requests": 100_000, "seconds": 1})
+    pathlib.Path("station.json").write_text(json.dumps(station))
+    server.songs, server.paths = songs, []
+
+    started = time.monotonic()
+    run = subprocess.run(
+        [os.environ["PROGRAM"], "station.json", "--week", "2027-01-11", "--out", "log.csv"],
+        env={**os.environ, "LIBRARY_URL": f"http://127.0.0.1:{server.server_port}"},
+        capture_output=True,
+        text=True,
+    )
+    print(f"{name}: {run.stdout.splitlines()[-1:]} in {time.monotonic() - started:.1f} s")
+    assert run.stderr == "", run.stderr
+    assert len(server.paths) == len(set(server.paths)), "something was fetched twice"
+
+    with open("log.csv", encoding="utf-8-sig", newline="") as file:
+        rows = list(csv.DictReader(file))
+    check_songs(rows, songs, station["sound_codes"])
+    check_rules(rows, station["rules"])
+    check_report(rows, run)
+    return rows
+
+
+def check_songs(rows, songs, sound_codes):
+    for row in rows:
+        if row["song_id"]:
+            song = songs[row["song_id"]]
+            assert song.items() <= row.items(), row
+            assert sound_codes[song["sound_code"]].items() <= row.items(), row
+
+
+def check_rules(rows, rules):
+    for aspect in ["tempo", "voice"]:
+        for value, run in itertools.groupby(row[aspect] for row in rows):
+            assert value == "" or len(list(run)) <= rules[f"max_{aspect}_run"], aspect
+
+    last_played = {}
+    for at, row in enumerate(rows):
+        if row["artist"] in last_played:
+            assert at - last_played[row["artist"]] - 1 >= rules["artist_separation"], row
+        if row["song_id"]:
+            last_played[row["artist"]] = at
+
+
+def check_report(rows, run):
+    empty = [row for row in rows if not row["song_id"]]
+    lines = ["{day} {date} {time} {category}: {why_empty}".format(**row) for row in empty]
+    lines.append(f"Filled {len(rows) - len(empty):,} of {len(rows):,} slots.")
+    assert run.stdout.splitlines() == lines
+    assert run.returncode == (1 if empty else 0)
+
+
+def count_empty(rows):
+    return sum(not row["song_id"] for row in rows)
+
+
+def clocks_of(categories):
+    gap = 60 // len(categories)
+    return [{"slots": [{"minute": at * gap, "category": name} for at, name in enumerate(categories)]}]
+
+
+def rules_of(separation):
+    return {"max_tempo_run": 2, "max_voice_run": 3, "artist_separation": separation}
+
+
+songs = library.make_songs({"hits": 20, "gold": 150}, artist_count=40)
+rows = fill("the example", songs)
+assert len(rows) == 153 * 6 + 15 * 4 and count_empty(rows) == 0
+assert {row["song_id"] for row in rows} == set(songs), "a song never got its turn"
+
+tight = {"clocks": clocks_of(["hits", "gold", "gold"] * 4), "rules": rules_of(separation=24)}
+assert count_empty(fill("tight rules, not going back", songs, **tight, max_steps_back=0)) > 0
+assert count_empty(fill("tight rules, going back", songs, **tight, max_steps_back=1000)) == 0
+
+# Forty artists can't be kept sixty slots apart, so a third of the slots use up the whole limit.
+hopeless = {**tight, "rules": rules_of(separation=60)}
+assert count_empty(fill("hopeless rules", songs, **hopeless, max_steps_back=200)) > 600
+
+# A song every minute is the most that a week can have.
+songs = library.make_songs({"hits": 500, "gold": 50_000}, artist_count=3000)
+busiest = {"clocks": clocks_of(["hits", "gold", "gold"] * 20), "rules": rules_of(separation=200)}
+rows = fill("the largest week", songs, **busiest)
+assert len(rows) == 7 * 24 * 60 and count_empty(rows) == 0
+assert len(server.paths) < 10_000, "songs were fetched before their turn"
