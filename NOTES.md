@@ -12,5 +12,19 @@
 3. Checking a song against the slots just before it gives the same answer as counting from the start of the log.
 4. Going back stops at my limit. The slot is then left empty and listed with the rule that blocked it, and no rule is broken to fill it.
 5. A sound code is accepted if my station defined it, and any other text is rejected.
-6. The library server never gets more requests than its limit allows.
+6. A run never sends the library server more requests than its limit allows.
 7. A run that fails never leaves me with half a log, or with slots that are empty because the server was down.
+
+## Other rules
+- The rules and the reasons for an empty slot look only at the slots before it. A song that staff put in by hand has to be checked against the slots after it too.
+- If going back doesn't fill a slot, the earlier choices stay as they were. It stops before the limit if no change could help. A later slot's going back may still free the slot, which is then filled.
+- An empty slot names every rule that blocked any of its songs, starting with the one that blocked most.
+- Each category has its own rotation, which starts in the server's order. So the same inputs give the same log, and only artist separation keeps a song that's in two categories from repeating soon.
+- Artists' names are compared without regard to case or spacing. Otherwise they have to match, so "A feat. B" is neither A nor B.
+- Sound codes have to match exactly, in case and spacing. A song with no title is still played.
+- Every day has 24 hours by the wall clock, even when the clocks change.
+- The station file is refused if it has an unknown field, a code that's defined twice, or a clock that gets no hour.
+- A category that the server answers with 404 stops the run, since it's probably misspelled. One with no songs just leaves its slots empty.
+- A request is tried up to five times after a 429, 502, 503, 504, a timeout or a lost connection. Retries count toward the request limit, and each run counts only its own requests.
+- Up to 100,000 songs are remembered, and none from one run to the next.
+- The log replaces any file at `--out`, except the station file. It's written for a spreadsheet, so it starts with a byte-order mark, and a cell that could run as a formula gets a ' before it.
