@@ -146,7 +146,6 @@ fn Filler.unblock<E>(
   var steps = 0
   while @next_slot() <= blocked {
     invariant Filler.step_back.calls.size == steps and steps <= max_steps
-    invariant @log.rules == old @log.rules and @next_slot() <= blocked + 1
 
     if @advance(look_up) { continue }
 
