@@ -70,6 +70,11 @@ fn Library.fetch_song(self, id: Str) -> Song {
     fail LibraryFailure { message: "can't fetch song \"{id}\": {e.operator_message()}" }
   }
 
+  // Some servers report their trouble with a 200 and an object such as {"error": "…"}.
+  if metadata is Metadata { title: none, artist: none, sound_code: none } {
+    fail LibraryFailure { message: "can't fetch song \"{id}\": the reply has no metadata" }
+  }
+
   artist = metadata.artist else fail SkipReason.no_artist
   if unicode.trim(artist).is_empty() { fail SkipReason.no_artist }
 

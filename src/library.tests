@@ -102,6 +102,7 @@ test "a server in trouble is a failure, and not a reason to skip the song" {
     (Reply { status: 500 }, 1),
     (Reply { status: 403 }, 1),
     (Reply { body: "<html>" }, 1),
+    (Reply { body: `{"error": "the database is down"}` }, 1),
   )
   looked_up = look_up([reply], "a b")
   expect looked_up.answer.starts_with(`can't fetch song "a": `)
