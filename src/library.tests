@@ -73,6 +73,10 @@ test "a song has its metadata, and its code's sound" {
   })
 }
 
+test "a song with no title can still be played" {
+  expect look_up([Reply { body: `{"artist": "Bo", "sound_code": "FF"}` }], "a").answer == ""
+}
+
 test "a song is fetched again only after it has been pushed out of memory" {
   expect look_up([Reply {}], "a b a b a").paths() == ["/songs/a", "/songs/b"]
   expect look_up([Reply {}], "a b a c a b").paths()
