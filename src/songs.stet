@@ -15,11 +15,13 @@ pub fn Song.new(id: Str, title: Str, artist: Str, sound_code: Str, sound: Sound)
 }
 
 // People type these names, so case and spacing mustn't turn one artist into two.
-fn artist_key(artist: Str) -> Text { unicode.name_key(artist).words().list().join(" ") }
+fn artist_key(artist: Str) -> Text { unicode.words(unicode.name_key(artist)).join(" ") }
 
 test artist_key {
-  "The Owls"       => "the owls"
-  " THE  OWLS\t"   => "the owls"
-  "Beyonce\u{301}" => "beyonc\u{e9}"
-  "Beyonce"        => "beyonce"
+  "The Owls"         => "the owls"
+  " THE  OWLS\t"     => "the owls"
+  "The\u{a0}Owls"    => "the owls"
+  "The \u{3000}Owls" => "the owls"
+  "Beyonce\u{301}"   => "beyonc\u{e9}"
+  "Beyonce"          => "beyonce"
 }
