@@ -14,10 +14,14 @@ pub type SkipReason = not_found | no_artist | no_sound_code | undefined_sound_co
 
 pub type Library {
   api: web.Client,
-  codebook: Codebook,
+  pub readonly codebook: Codebook,
   seen: lru.Lru<Text, Frozen<Song>>,
   pub readonly skipped: Map<Text, SkipReason> = Map(),  // the songs that can't be used, by id
 }
+  claim lru.is_well_formed(@seen)
+  claim every entry in @seen.entries {
+    entry.value.id == entry.key and entry.value.is_coded_by(@codebook)
+  }
 
 pub data LibraryFailure { message: Text }
 
@@ -30,6 +34,8 @@ pub fn Library.new(
   codebook: Codebook,
   cache_size: Int = default_cache_size,
 ) -> Library {
+  claim identical(result.codebook, codebook) and result.skipped.is_empty()
+
   // Every request only reads, so it's safe to send again. `max_rate` counts the retries too.
   retry = web.Retry { max_attempts: 5, first_delay: 1s, max_delay: 8s }
   Library {
@@ -50,6 +56,9 @@ pub fn Library.song_ids(self, category: Str) -> List<Text> {
 
 // Returns none for a song that can't be used, and notes why in `skipped`.
 pub fn Library.song(edit self, id: Str) -> Frozen<Song>? {
+  claim identical(@codebook, old @codebook)
+  claim if succeeds and result is some(song) { song.id == id and song.is_coded_by(@codebook) }
+
   if @seen.get(id) is some(song) { return song }
   if @skipped.has(id) { return none }
 
@@ -65,6 +74,16 @@ pub fn Library.song(edit self, id: Str) -> Frozen<Song>? {
 // Only a 404 means that the song is gone. Skipping songs while the server is in trouble would give
 // a log that blames the rules for its empty slots.
 fn Library.fetch_song(self, id: Str) -> Song {
+  claim if succeeds { result.id == id and result.is_coded_by(@codebook) }
+
+  // Its artist and its sound code are the ones that the server sent.
+  claim if succeeds {
+    last web.Client.get_json<Metadata> returned sent
+      and sent.artist == result.artist
+      and sent.sound_code == result.sound_code
+      and (sent.title else "") == result.title
+  }
+
   metadata = @api.get_json<Metadata>("/songs/{id}") catch e {
     if e.cause is :missing { fail SkipReason.not_found }
     fail LibraryFailure { message: "can't fetch song \"{id}\": {e.operator_message()}" }
@@ -79,6 +98,6 @@ fn Library.fetch_song(self, id: Str) -> Song {
   if unicode.trim(artist).is_empty() { fail SkipReason.no_artist }
 
   code = metadata.sound_code else fail SkipReason.no_sound_code
-  sound = @codebook.read(code) else fail SkipReason.undefined_sound_code(code)
-  Song(id, title: metadata.title else "", artist, sound_code: code, sound)
+  song = Song(id, title: metadata.title else "", artist, sound_code: code, @codebook)
+  song else fail SkipReason.undefined_sound_code(code)
 }

@@ -68,7 +68,9 @@ test "a category that the server doesn't know is a failure" {
 
 test "a song has its metadata, and its code's sound" {
   _ = exchange([Reply {}], library => {
-    expect library.song("7") == Frozen.of(Song("7", "Dawn", "The Owls", "FF", fast_female))
+    song = library.song("7") else panic("the song is usable")
+    expect song.id == "7" and song.title == "Dawn" and song.sound_code == "FF"
+    expect song.artist == "The Owls" and song.artist_key == "the owls" and song.sound == fast_female
     ""
   })
 }

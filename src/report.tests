@@ -1,6 +1,6 @@
 import time
 import ./program_log { ProgramLog }
-import ./samples { rules_of, song_of }
+import ./samples { rules_of, sample_codes, song_of }
 import ./songs { Song }
 
 fn monday_slots(count: Int) -> List<Slot> {
@@ -23,7 +23,7 @@ test "the log has a row for each slot, and says why one is empty" {
 
 test "a title can't add a row or run as a formula" {
   var log = ProgramLog(rules_of())
-  song = Song("1", "=1+1", "Earth, \"Wind\"\n& Fire", "fm", song_of("Afm").sound)
+  song = Song("1", "=1+1", "Earth, \"Wind\"\n& Fire", "fm", sample_codes) else panic("fm is a code")
   expect log.try_add(Frozen.of(song))
   rows = csv.rows(log_csv(monday_slots(1), Filled { log, gaps: [] }).trim_prefix("\u{feff}"), ',')
   expect rows.size == 2 and rows[1][5] == "'=1+1" and rows[1][6] == song.artist

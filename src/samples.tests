@@ -1,13 +1,24 @@
 // Songs and rules for tests, and a plain model of the rules.
 import ./program_log { Rule, Rules }
 import ./songs { Song }
-import ./sound_codes { Sound }
+import ./sound_codes { Codebook, Sound }
+
+pub const sample_codes: Codebook = Codebook(
+  ["f", "s"],
+  ["m", "i"],
+  Map.of(
+    ["fm", "fi", "sm", "si"],
+    code => (copy code, Sound { tempo: code[..1], voice: code[1..] }),
+  ),
+) catch _ {
+  panic("each tempo and voice type is listed")
+}
 
 // Makes a song from three letters: its artist, its tempo and its voice type. "Afm" is a fast male
 // vocal by A. Anything after those tells it from others of its kind.
 pub fn song_of(id: Str) -> Frozen<Song> {
-  sound = Sound { tempo: id[1..2], voice: id[2..3] }
-  Frozen.of(Song(id, title: "Song {id}", artist: id[..1], sound_code: id[1..3], sound))
+  song = Song(id, title: "Song {id}", artist: id[..1], sound_code: id[1..3], sample_codes)
+  Frozen.of(song else panic("a sample has one of the four codes"))
 }
 
 pub fn rules_of(tempo: Int = 99, voice: Int = 99, separation: Int = 0) -> Rules {

@@ -1,5 +1,5 @@
 import unicode
-import ./sound_codes { Sound }
+import ./sound_codes { Codebook, Sound }
 
 pub type Song {
   pub readonly id: Text,
@@ -9,9 +9,27 @@ pub type Song {
   pub readonly sound_code: Text,
   pub readonly sound: Sound,
 }
+  // The artist that's compared is the one that's named.
+  claim @artist_key == artist_key(@artist)
 
-pub fn Song.new(id: Str, title: Str, artist: Str, sound_code: Str, sound: Sound) -> Song {
+// Returns none if the station hasn't defined the sound code.
+pub fn Song.new(id: Str, title: Str, artist: Str, sound_code: Str, codebook: Codebook) -> Song? {
+  claim (result is not none) == codebook.sounds.has(sound_code)
+  claim if result is some(song) {
+    song.id == id
+      and song.title == title
+      and song.artist == artist
+      and song.sound_code == sound_code
+      and song.is_coded_by(codebook)
+  }
+
+  sound = try codebook.read(sound_code)
   Song { id, title, artist, artist_key: artist_key(artist), sound_code, sound }
+}
+
+// Its tempo and voice type are the ones that the station defined for its sound code.
+pub spec fn Song.is_coded_by(self, codebook: Codebook) -> Bool {
+  codebook.sounds.get(@sound_code) == @sound
 }
 
 // People type these names, so case and spacing mustn't turn one artist into two.
