@@ -27,12 +27,33 @@ pub fn Slot.time(self) -> Text { "{@hour.zero_pad(2)}:{@minute.zero_pad(2)}" }
 
 // Returns the song slots of the seven days from `start`, in the order that they go on air.
 pub fn week_slots(clocks: [HourClock], start: WeekStart) -> List<Slot> {
+  claim is_in_air_order(result)
+
+  // They're exactly the slots that the clocks mark.
+  claim every slot in result { is_marked(slot, clocks, start) }
+  claim every slot: Slot {
+    if is_marked(slot, clocks, start) { result.has(slot) }
+  }
+
   var slots = List<Slot>()
   for offset in 0..7 {
+    invariant are_slots_before(slots, clocks, start, minute_number(start, offset * 24, 0))
+
     date = start.plus_days(offset) else panic("a whole week follows a WeekStart")
+    proof time.date_round_trip_from_day(time.epoch_day(start) + offset)
     for hour in 0..24 {
+      invariant are_slots_before(slots, clocks, start, minute_number(date, hour, 0))
+
       chosen = find_clock(clocks, day_of(date), hour) else continue
-      for slot in clocks[chosen].slots {
+      listed = clocks[chosen].slots
+      for at, slot in listed {
+        invariant are_slots_before(
+          slots,
+          clocks,
+          start,
+          minute_number(date, hour, minute_after(listed[..at])),
+        )
+
         slots.push(Slot { date, hour, minute: slot.minute, category: slot.category })
       }
     }
@@ -63,4 +84,61 @@ fn HourClock.covers(self, day: Day, hour: Hour) -> Bool {
   (@days?.has(day) else true) and (@hours?.has(hour) else true)
 }
 
-fn day_of(date: time.Date) -> Day { Day.all[date.weekday() - 1] }
+fn day_of(date: time.Date) -> Day {
+  claim result == match date.weekday() {
+    1 => Day.mon
+    2 => :tue
+    3 => :wed
+    4 => :thu
+    5 => :fri
+    6 => :sat
+    else => :sun
+  }
+
+  Day.all[date.weekday() - 1]
+}
+
+// ## The week, as the claims state it
+
+// Counts minutes by the wall clock, from the start of 1970.
+spec fn minute_number(date: time.Date, hour: Int, minute: Int) -> Int {
+  (time.epoch_day(date) * 24 + hour) * 60 + minute
+}
+
+spec fn Slot.air_time(self) -> Int { minute_number(@date, @hour, @minute) }
+
+// Each slot goes on air later than all those before it.
+pub spec fn is_in_air_order(slots: [Slot]) -> Bool {
+  every later in 0..slots.size {
+    every earlier in 0..later { slots[earlier].air_time() < slots[later].air_time() }
+  }
+}
+
+spec fn is_in_hours_of(slot: Slot, clock: HourClock) -> Bool {
+  (if clock.days is some(days) { days.has(slot.day()) })
+    and (if clock.hours is some(hours) { hours.has(slot.hour) })
+}
+
+// The slot is in the week, and the first clock that covers its hour lists it.
+pub spec fn is_marked(slot: Slot, clocks: [HourClock], start: time.Date) -> Bool {
+  0 <= time.epoch_day(slot.date) - time.epoch_day(start) < 7 and any chosen in 0..clocks.size {
+    is_in_hours_of(slot, clocks[chosen])
+      and (every earlier in 0..chosen { not is_in_hours_of(slot, clocks[earlier]) })
+      and any listed in clocks[chosen].slots {
+        listed.minute == slot.minute and listed.category == slot.category
+      }
+  }
+}
+
+// These are all of the week's slots that go on air before the minute `end`, in order.
+spec fn are_slots_before(slots: [Slot], clocks: [HourClock], start: time.Date, end: Int) -> Bool {
+  is_in_air_order(slots)
+    and (every slot in slots { is_marked(slot, clocks, start) and slot.air_time() < end })
+    and every slot: Slot {
+      if is_marked(slot, clocks, start) and slot.air_time() < end { slots.has(slot) }
+    }
+}
+
+spec fn minute_after(done: [ClockSlot]) -> Int {
+  if done.last() is some(slot) { slot.minute + 1 } else { 0 }
+}
