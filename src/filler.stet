@@ -29,6 +29,9 @@ data Attempt {
   suspects: Set<Int> = Set(),  // earlier slots that had a part in the dead ends of the songs tried
 }
 
+// `blocked` holds the usable songs that were tried, none of which fit.
+type Placement = placed | blocked(List<Frozen<Song>>)
+
 type Filler {
   slots: [Category],
   log: ProgramLog,
@@ -57,7 +60,7 @@ pub fn fill<E>(job: Job, look_up: fn(Str) -> Frozen<Song>? fails E) -> Filled {
       filler = trial
     } else {
       filler.given_up.add(filler.next_slot())
-      filler.leave_empty(look_up)
+      filler.settle(look_up)
     }
   }
 
@@ -65,6 +68,8 @@ pub fn fill<E>(job: Job, look_up: fn(Str) -> Frozen<Song>? fails E) -> Filled {
 }
 
 fn Filler.new(job: Job) -> Filler {
+  claim result.log.rules == job.rules and result.next_slot() == 0
+
   var rotations = Map<Category, List<Frozen<Text>>>()
   for category, ids in job.song_ids { rotations[category] = ids.map(id => Frozen.of(id)) }
   Filler {
@@ -92,40 +97,62 @@ fn Filler.advance<E>(edit self, look_up: fn(Str) -> Frozen<Song>? fails E) -> Bo
     @next_slot() == old @next_slot() + if result { 1 } else { 0 }
   }
 
-  if @place_song(look_up) { return true }
+  turn = @attempts[@next_slot()].turn
+  if turn == 0 and @given_up.has(@next_slot()) {
+    @settle(look_up)
+    return true
+  }
 
-  may_stay_empty = @given_up.has(@next_slot()) and @attempts[@next_slot()].turn == 0
-  if may_stay_empty { @leave_empty(look_up) }
-  may_stay_empty
+  @place_song(turn, look_up) is :placed
 }
 
-// Fills the next slot with the first untried song that fits, and sends it to the back of its
-// rotation. Returns false if none fits.
-fn Filler.place_song<E>(edit self, look_up: fn(Str) -> Frozen<Song>? fails E) -> Bool {
+// Fills the next slot if any of its songs fits, or else leaves it empty. The report is about the
+// very songs that were tried, since one that's looked up again may have changed on the server.
+fn Filler.settle<E>(edit self, look_up: fn(Str) -> Frozen<Song>? fails E) {
+  claim @log.rules == old @log.rules
+  claim if succeeds { @next_slot() == old @next_slot() + 1 }
+
+  if @place_song(first_turn: 0, look_up) is :blocked(songs) { @leave_empty(songs) }
+}
+
+// Fills the next slot with the first song from `first_turn` on that fits, and sends it to the back
+// of its rotation.
+fn Filler.place_song<E>(
+  edit self,
+  first_turn: Int,
+  look_up: fn(Str) -> Frozen<Song>? fails E,
+) -> Placement {
+  claim @log.rules == old @log.rules
+  claim if succeeds {
+    @next_slot() == old @next_slot() + if result is :placed { 1 } else { 0 }
+  }
+
   at = @next_slot()
   edit rotation = @rotations[@slots[at]]
-  for turn in @attempts[at].turn..rotation.size {
+  var blocked = List<Frozen<Song>>()
+  for turn in first_turn..rotation.size {
     song = look_up(rotation[turn].value) else continue
     if @log.try_add(song) {
       rotation.push(rotation.remove(turn))
       @attempts[at].turn = turn
-      return true
+      return :placed
     }
+
+    blocked.push(song)
   }
 
-  false
+  :blocked(blocked)
 }
 
-fn Filler.leave_empty<E>(edit self, look_up: fn(Str) -> Frozen<Song>? fails E) {
-  candidates = @candidates(look_up)
+fn Filler.leave_empty(edit self, blocked: [Frozen<Song>]) {
   var ruled_out = List<(Rule, Int)>()
   for rule in Rule.all {
-    count = candidates.count(song => @log.would_break(rule, song.value))
+    count = blocked.count(song => @log.would_break(rule, song.value))
     if count > 0 { ruled_out.push((rule, count)) }
   }
 
   ruled_out.sort_by(((_, count)) => -count)
-  @gaps.push(Gap { at: @next_slot(), usable_songs: candidates.size, ruled_out })
+  @gaps.push(Gap { at: @next_slot(), usable_songs: blocked.size, ruled_out })
   @log.add_empty()
 }
 

@@ -55,6 +55,22 @@ test "a category with no usable song leaves its slots empty" {
   expect filled.gaps == [Gap { at: 0, usable_songs: 0, ruled_out: [] }]
 }
 
+test "a song that changes on the server is either played or named with its rule" {
+  // The library fetches a song again once it has forgotten it.
+  changes_after = each(1..8)
+  var asked = 0
+  filled = fill(job_of(rules_of(tempo: 1), ["Afm", "Bfm"], max_steps_back: 0), id => {
+    asked += 1
+    song_of(if asked > changes_after { "Bsm" } else { id })
+  })
+
+  if filled.log.slots[1] is some(song) {
+    expect song.sound.tempo == "s" and filled.gaps == []
+  } else {
+    expect filled.gaps == [Gap { at: 1, usable_songs: 1, ruled_out: [(:tempo_run, 1)] }]
+  }
+}
+
 // ## Going back
 
 test "an earlier choice is changed to fill a blocked slot" {
