@@ -5,7 +5,8 @@
 // slot that had a part in the dead end. Going back one slot at a time would spend the whole limit
 // on songs that have nothing to do with an artist who played ten slots ago.
 import ./clocks { Category }
-import ./program_log { ProgramLog, Rule, Rules }
+import ./filled { Filled }
+import ./program_log { Rules }
 import ./songs { Song }
 import ./station { StepLimit }
 
@@ -16,12 +17,6 @@ pub data Job {
   slots: List<Category>,
   song_ids: Map<Category, List<Text>>,  // has every slot's category
 }
-
-// A slot that was left empty. `ruled_out` says how many of its category's usable songs each rule
-// blocked, most first. One song may be blocked by several rules.
-pub data Gap { at: Int, usable_songs: Int, ruled_out: List<(Rule, Int)> }
-
-pub data Filled { log: ProgramLog, gaps: List<Gap> }
 
 // How far the search has got at one slot.
 data Attempt {
@@ -34,8 +29,7 @@ type Placement = placed | blocked(List<Frozen<Song>>)
 
 type Filler {
   slots: [Category],
-  log: ProgramLog,
-  gaps: List<Gap> = [],
+  filled: Filled,
   rotations: Map<Category, List<Frozen<Text>>>,  // song ids, starting with the longest rested
   attempts: List<Attempt>,                       // one for each slot
   given_up: Set<Int> = Set(),                    // slots that may stay empty
@@ -50,7 +44,7 @@ pub fn fill<E>(job: Job, look_up: fn(Str) -> Frozen<Song>? fails E) -> Filled {
 
   var filler = Filler(job)
   while filler.next_slot() < job.slots.size {
-    invariant filler.log.rules == job.rules and filler.next_slot() <= job.slots.size
+    invariant filler.filled.log.rules == job.rules and filler.next_slot() <= job.slots.size
 
     if filler.advance(look_up) { continue }
 
@@ -64,23 +58,23 @@ pub fn fill<E>(job: Job, look_up: fn(Str) -> Frozen<Song>? fails E) -> Filled {
     }
   }
 
-  Filled { log: filler.log, gaps: filler.gaps }
+  filler.filled
 }
 
 fn Filler.new(job: Job) -> Filler {
-  claim result.log.rules == job.rules and result.next_slot() == 0
+  claim result.filled.log.rules == job.rules and result.next_slot() == 0
 
   var rotations = Map<Category, List<Frozen<Text>>>()
   for category, ids in job.song_ids { rotations[category] = ids.map(id => Frozen.of(id)) }
   Filler {
     slots: job.slots,
-    log: ProgramLog(job.rules),
+    filled: Filled(job.rules),
     rotations,
     attempts: List.filled(job.slots.size, Attempt {}),
   }
 }
 
-fn Filler.next_slot(self) -> Int { @log.slots.size }
+fn Filler.next_slot(self) -> Int { @filled.log.slots.size }
 
 // Returns the usable songs of the next slot's category.
 fn Filler.candidates<E>(self, look_up: fn(Str) -> Frozen<Song>? fails E) -> List<Frozen<Song>> {
@@ -92,7 +86,7 @@ fn Filler.candidates<E>(self, look_up: fn(Str) -> Frozen<Song>? fails E) -> List
 // Settles the next slot, or returns false at a dead end. The search may come to a slot again after
 // giving up on it. It then gets a song if one fits now, and a new report if none does.
 fn Filler.advance<E>(edit self, look_up: fn(Str) -> Frozen<Song>? fails E) -> Bool {
-  claim @log.rules == old @log.rules
+  claim @filled.log.rules == old @filled.log.rules
   claim if succeeds {
     @next_slot() == old @next_slot() + if result { 1 } else { 0 }
   }
@@ -109,10 +103,10 @@ fn Filler.advance<E>(edit self, look_up: fn(Str) -> Frozen<Song>? fails E) -> Bo
 // Fills the next slot if any of its songs fits, or else leaves it empty. The report is about the
 // very songs that were tried, since one that's looked up again may have changed on the server.
 fn Filler.settle<E>(edit self, look_up: fn(Str) -> Frozen<Song>? fails E) {
-  claim @log.rules == old @log.rules
+  claim @filled.log.rules == old @filled.log.rules
   claim if succeeds { @next_slot() == old @next_slot() + 1 }
 
-  if @place_song(first_turn: 0, look_up) is :blocked(songs) { @leave_empty(songs) }
+  if @place_song(first_turn: 0, look_up) is :blocked(songs) { @filled.leave_empty(songs) }
 }
 
 // Fills the next slot with the first song from `first_turn` on that fits, and sends it to the back
@@ -122,9 +116,13 @@ fn Filler.place_song<E>(
   first_turn: Int,
   look_up: fn(Str) -> Frozen<Song>? fails E,
 ) -> Placement {
-  claim @log.rules == old @log.rules
+  claim @filled.log.rules == old @filled.log.rules
   claim if succeeds {
     @next_slot() == old @next_slot() + if result is :placed { 1 } else { 0 }
+  }
+
+  claim if succeeds and result is :blocked(songs) {
+    every song in songs { not @filled.log.fits(song.value) }
   }
 
   at = @next_slot()
@@ -132,7 +130,7 @@ fn Filler.place_song<E>(
   var blocked = List<Frozen<Song>>()
   for turn in first_turn..rotation.size {
     song = look_up(rotation[turn].value) else continue
-    if @log.try_add(song) {
+    if @filled.try_add(song) {
       rotation.push(rotation.remove(turn))
       @attempts[at].turn = turn
       return :placed
@@ -142,18 +140,6 @@ fn Filler.place_song<E>(
   }
 
   :blocked(blocked)
-}
-
-fn Filler.leave_empty(edit self, blocked: [Frozen<Song>]) {
-  var ruled_out = List<(Rule, Int)>()
-  for rule in Rule.all {
-    count = blocked.count(song => @log.would_break(rule, song.value))
-    if count > 0 { ruled_out.push((rule, count)) }
-  }
-
-  ruled_out.sort_by(((_, count)) => -count)
-  @gaps.push(Gap { at: @next_slot(), usable_songs: blocked.size, ruled_out })
-  @log.add_empty()
 }
 
 // ## Going back
@@ -166,7 +152,7 @@ fn Filler.unblock<E>(
   look_up: fn(Str) -> Frozen<Song>? fails E,
 ) -> Bool {
   claim Filler.step_back.calls.size <= max_steps
-  claim @log.rules == old @log.rules
+  claim @filled.log.rules == old @filled.log.rules
   claim if succeeds and result { @next_slot() == old @next_slot() + 1 }
 
   blocked = @next_slot()
@@ -180,7 +166,7 @@ fn Filler.unblock<E>(
     culprit = suspects.keys().max() else return false
     while @next_slot() > culprit {
       invariant Filler.step_back.calls.size == steps and steps <= max_steps
-      invariant @log.rules == old @log.rules and @next_slot() <= blocked
+      invariant @filled.log.rules == old @filled.log.rules and @next_slot() <= blocked
 
       if steps == max_steps { return false }
       @step_back()
@@ -198,7 +184,7 @@ fn Filler.unblock<E>(
 // Returns the earlier slots that had a part in the dead end at the next slot.
 fn Filler.suspects<E>(self, look_up: fn(Str) -> Frozen<Song>? fails E) -> Set<Int> {
   var suspects = copy @attempts[@next_slot()].suspects
-  for song in @candidates(look_up) { suspects.extend(@log.slots_against(song.value)) }
+  for song in @candidates(look_up) { suspects.extend(@filled.log.slots_against(song.value)) }
   suspects
 }
 
@@ -207,13 +193,11 @@ fn Filler.step_back(edit self) {
   @attempts[@next_slot()] = Attempt {}
 
   at = @next_slot() - 1
-  if @log.slots[at] is none {
-    _ = @gaps.pop()
-  } else {
+  if @filled.log.slots[at] is not none {
     edit rotation = @rotations[@slots[at]]
     id = rotation.pop() else panic("the latest song is at the back of its rotation")
     rotation.insert(@attempts[at].turn, id)
   }
 
-  @log.remove_last()
+  @filled.remove_last()
 }

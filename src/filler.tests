@@ -1,4 +1,6 @@
 import random
+import ./filled { Gap }
+import ./program_log { Rule }
 import ./samples { Artist, SmallRules, SmallSong, is_broken, obeys, rules_of, song_of }
 
 // Each slot is given as the ids of its category's songs, which are also that category's name.

@@ -7,7 +7,8 @@ import settings
 import system
 import web
 import ./clocks { Category, Slot, WeekStart }
-import ./filler { Filled, Job }
+import ./filled { Filled }
+import ./filler { Job }
 import ./library { Library }
 import ./report
 import ./station { Station }

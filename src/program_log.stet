@@ -32,13 +32,7 @@ pub fn ProgramLog.new(rules: Rules) -> ProgramLog { ProgramLog { rules, slots: [
 // Returns true if the song would break the rule in the next slot. It only looks as far back as the
 // rule reaches.
 pub fn ProgramLog.would_break(self, rule: Rule, song: Song) -> Bool {
-  claim result == match rule {
-    :tempo_run => counted_run(@slots, :tempo, song) + 1 > @rules.max_tempo_run
-    :voice_run => counted_run(@slots, :voice, song) + 1 > @rules.max_voice_run
-    :artist_separation => any at in 0..@slots.size {
-      is_by_artist_of(@slots[at], song) and @slots.size - at - 1 < @rules.artist_separation
-    }
-  }
+  claim result == breaks(rule, @rules, @slots, song)
 
   match rule {
     :tempo_run => ends_with_run(@slots, :tempo, song, @rules.max_tempo_run)
@@ -113,6 +107,17 @@ fn ends_with_run(slots: [Frozen<Song>?], aspect: Aspect, song: Song, length: Run
 }
 
 // ## The rules, as the claims state them
+
+// The song would break the rule if it came next after these slots, counting from their start.
+pub spec fn breaks(rule: Rule, rules: Rules, slots: [Frozen<Song>?], song: Song) -> Bool {
+  match rule {
+    :tempo_run => counted_run(slots, :tempo, song) + 1 > rules.max_tempo_run
+    :voice_run => counted_run(slots, :voice, song) + 1 > rules.max_voice_run
+    :artist_separation => any at in 0..slots.size {
+      is_by_artist_of(slots[at], song) and slots.size - at - 1 < rules.artist_separation
+    }
+  }
+}
 
 spec fn sounds_like(slot: Frozen<Song>?, aspect: Aspect, song: Song) -> Bool {
   slot is some(played) and match aspect {

@@ -2,7 +2,7 @@
 import csv
 import printf
 import ./clocks { Slot }
-import ./filler { Filled, Gap }
+import ./filled { Filled, Gap }
 import ./library { SkipReason }
 
 const slot_columns: List<Text> = ["date", "day", "time", "category"]

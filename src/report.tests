@@ -1,5 +1,4 @@
 import time
-import ./program_log { ProgramLog }
 import ./samples { rules_of, sample_codes, song_of }
 import ./songs { Song }
 
@@ -9,11 +8,10 @@ fn monday_slots(count: Int) -> List<Slot> {
 }
 
 test "the log has a row for each slot, and says why one is empty" {
-  var log = ProgramLog(rules_of(tempo: 1))
-  expect log.try_add(song_of("Afm"))
-  log.add_empty()
-  gaps: List<Gap> = [Gap { at: 1, usable_songs: 1, ruled_out: [(:tempo_run, 1)] }]
-  expect log_csv(monday_slots(2), Filled { log, gaps }).split_text("\r\n").list() == [
+  var filled = Filled(rules_of(tempo: 1))
+  expect filled.try_add(song_of("Afm"))
+  filled.leave_empty([song_of("Bfm")])
+  expect log_csv(monday_slots(2), filled).split_text("\r\n").list() == [
     "\u{feff}date,day,time,category,song_id,title,artist,sound_code,tempo,voice,why_empty",
     "2027-01-11,mon,06:00,gold,Afm,Song Afm,A,fm,f,m,",
     "2027-01-11,mon,06:05,gold,,,,,,,blocked by tempo run (1 of 1 song)",
@@ -22,10 +20,10 @@ test "the log has a row for each slot, and says why one is empty" {
 }
 
 test "a title can't add a row or run as a formula" {
-  var log = ProgramLog(rules_of())
+  var filled = Filled(rules_of())
   song = Song("1", "=1+1", "Earth, \"Wind\"\n& Fire", "fm", sample_codes) else panic("fm is a code")
-  expect log.try_add(Frozen.of(song))
-  rows = csv.rows(log_csv(monday_slots(1), Filled { log, gaps: [] }).trim_prefix("\u{feff}"), ',')
+  expect filled.try_add(Frozen.of(song))
+  rows = csv.rows(log_csv(monday_slots(1), filled).trim_prefix("\u{feff}"), ',')
   expect rows.size == 2 and rows[1][5] == "'=1+1" and rows[1][6] == song.artist
 }
 
