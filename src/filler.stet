@@ -4,6 +4,7 @@
 // When no song fits a slot, it goes back by conflict-directed backjumping: straight to the latest
 // slot that had a part in the dead end. Going back one slot at a time would spend the whole limit
 // on songs that have nothing to do with an artist who played ten slots ago.
+import ./catalog { Catalog }
 import ./clocks { Category }
 import ./filled { Filled }
 import ./program_log { Rules }
@@ -35,9 +36,8 @@ type Filler {
   given_up: Set<Int> = Set(),                    // slots that may stay empty
 }
 
-// `look_up` returns none for a song that can't be used. It's only called for a song whose turn has
-// come, so most of a large library is never fetched.
-pub fn fill<E>(job: Job, look_up: fn(Str) -> Frozen<Song>? fails E) -> Filled {
+// A song is only looked up when its turn has come, so most of a large library is never fetched.
+pub fn fill<C: Catalog + Owned>(job: Job, edit catalog: C) -> Filled {
   claim if succeeds {
     result.log.rules == job.rules and result.log.slots.size == job.slots.size
   }
@@ -46,15 +46,15 @@ pub fn fill<E>(job: Job, look_up: fn(Str) -> Frozen<Song>? fails E) -> Filled {
   while filler.next_slot() < job.slots.size {
     invariant filler.filled.log.rules == job.rules and filler.next_slot() <= job.slots.size
 
-    if filler.advance(look_up) { continue }
+    if filler.advance(edit catalog) { continue }
 
     // Going back is tried on a copy, so that the earlier choices stand if it doesn't help.
     var trial = copy filler
-    if trial.unblock(job.max_steps_back, look_up) {
+    if trial.unblock(job.max_steps_back, edit catalog) {
       filler = trial
     } else {
       filler.given_up.add(filler.next_slot())
-      filler.settle(look_up)
+      filler.settle(edit catalog)
     }
   }
 
@@ -77,15 +77,15 @@ fn Filler.new(job: Job) -> Filler {
 fn Filler.next_slot(self) -> Int { @filled.log.slots.size }
 
 // Returns the usable songs of the next slot's category.
-fn Filler.candidates<E>(self, look_up: fn(Str) -> Frozen<Song>? fails E) -> List<Frozen<Song>> {
-  @rotations[@slots[@next_slot()]].filter_map(id => look_up(id.value))
+fn Filler.candidates<C: Catalog>(self, edit catalog: C) -> List<Frozen<Song>> {
+  @rotations[@slots[@next_slot()]].filter_map(id => catalog.look_up(id.value))
 }
 
 // ## Going forward
 
 // Settles the next slot, or returns false at a dead end. The search may come to a slot again after
 // giving up on it. It then gets a song if one fits now, and a new report if none does.
-fn Filler.advance<E>(edit self, look_up: fn(Str) -> Frozen<Song>? fails E) -> Bool {
+fn Filler.advance<C: Catalog>(edit self, edit catalog: C) -> Bool {
   claim @filled.log.rules == old @filled.log.rules
   claim if succeeds {
     @next_slot() == old @next_slot() + if result { 1 } else { 0 }
@@ -93,29 +93,25 @@ fn Filler.advance<E>(edit self, look_up: fn(Str) -> Frozen<Song>? fails E) -> Bo
 
   turn = @attempts[@next_slot()].turn
   if turn == 0 and @given_up.has(@next_slot()) {
-    @settle(look_up)
+    @settle(edit catalog)
     return true
   }
 
-  @place_song(turn, look_up) is :placed
+  @place_song(turn, edit catalog) is :placed
 }
 
 // Fills the next slot if any of its songs fits, or else leaves it empty. The report is about the
 // very songs that were tried, since one that's looked up again may have changed on the server.
-fn Filler.settle<E>(edit self, look_up: fn(Str) -> Frozen<Song>? fails E) {
+fn Filler.settle<C: Catalog>(edit self, edit catalog: C) {
   claim @filled.log.rules == old @filled.log.rules
   claim if succeeds { @next_slot() == old @next_slot() + 1 }
 
-  if @place_song(first_turn: 0, look_up) is :blocked(songs) { @filled.leave_empty(songs) }
+  if @place_song(first_turn: 0, edit catalog) is :blocked(songs) { @filled.leave_empty(songs) }
 }
 
 // Fills the next slot with the first song from `first_turn` on that fits, and sends it to the back
 // of its rotation.
-fn Filler.place_song<E>(
-  edit self,
-  first_turn: Int,
-  look_up: fn(Str) -> Frozen<Song>? fails E,
-) -> Placement {
+fn Filler.place_song<C: Catalog>(edit self, first_turn: Int, edit catalog: C) -> Placement {
   claim @filled.log.rules == old @filled.log.rules
   claim if succeeds {
     @next_slot() == old @next_slot() + if result is :placed { 1 } else { 0 }
@@ -129,7 +125,7 @@ fn Filler.place_song<E>(
   edit rotation = @rotations[@slots[at]]
   var blocked = List<Frozen<Song>>()
   for turn in first_turn..rotation.size {
-    song = look_up(rotation[turn].value) else continue
+    song = catalog.look_up(rotation[turn].value) else continue
     if @filled.try_add(song) {
       rotation.push(rotation.remove(turn))
       @attempts[at].turn = turn
@@ -146,11 +142,7 @@ fn Filler.place_song<E>(
 
 // Changes earlier choices until the next slot is filled. Returns false, with the search left
 // partway, if that takes more than `max_steps` or no change could help.
-fn Filler.unblock<E>(
-  edit self,
-  max_steps: StepLimit,
-  look_up: fn(Str) -> Frozen<Song>? fails E,
-) -> Bool {
+fn Filler.unblock<C: Catalog>(edit self, max_steps: StepLimit, edit catalog: C) -> Bool {
   claim Filler.step_back.calls.size <= max_steps
   claim @filled.log.rules == old @filled.log.rules
   claim if succeeds and result { @next_slot() == old @next_slot() + 1 }
@@ -160,9 +152,9 @@ fn Filler.unblock<E>(
   while @next_slot() <= blocked {
     invariant Filler.step_back.calls.size == steps and steps <= max_steps
 
-    if @advance(look_up) { continue }
+    if @advance(edit catalog) { continue }
 
-    var suspects = @suspects(look_up)
+    var suspects = @suspects(edit catalog)
     culprit = suspects.keys().max() else return false
     while @next_slot() > culprit {
       invariant Filler.step_back.calls.size == steps and steps <= max_steps
@@ -182,9 +174,9 @@ fn Filler.unblock<E>(
 }
 
 // Returns the earlier slots that had a part in the dead end at the next slot.
-fn Filler.suspects<E>(self, look_up: fn(Str) -> Frozen<Song>? fails E) -> Set<Int> {
+fn Filler.suspects<C: Catalog>(self, edit catalog: C) -> Set<Int> {
   var suspects = copy @attempts[@next_slot()].suspects
-  for song in @candidates(look_up) { suspects.extend(@filled.log.slots_against(song.value)) }
+  for song in @candidates(edit catalog) { suspects.extend(@filled.log.slots_against(song.value)) }
   suspects
 }
 

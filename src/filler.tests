@@ -1,7 +1,10 @@
 import random
 import ./filled { Gap }
 import ./program_log { Rule }
-import ./samples { Artist, SmallRules, SmallSong, is_broken, obeys, rules_of, song_of }
+import ./samples {
+  Artist, SmallRules, SmallSong, is_broken, obeys, rules_of, sample_codes, song_of,
+}
+import ./sound_codes { Codebook }
 
 // Each slot is given as the ids of its category's songs, which are also that category's name.
 fn job_of(rules: Rules, slots: [Text], max_steps_back: Int = 100) -> Job {
@@ -13,11 +16,29 @@ fn ids_in(category: Str) -> List<Text> {
   category.words().filter(id => id != "nothing").map(id => copy id)
 }
 
-fn look_up_sample(id: Str) -> Frozen<Song>? {
-  if id == "unusable" { none } else { song_of(id) }
+// After `changes_after` look-ups, every song has become a slow male vocal.
+data SampleCatalog { asked: List<Text> = [], changes_after: Int? = none }
+
+SampleCatalog is Catalog {
+  spec fn codes(self) -> Codebook { sample_codes }
+  spec fn has_skipped(self, id: Str) -> Bool { id == "unusable" }
+
+  fn look_up(edit self, id: Str) -> Frozen<Song>? {
+    @asked.push(id)
+    if id == "unusable" { return none }
+    if @changes_after is some(count) and @asked.size > count {
+      return Song(id, title: "", artist: id[..1], sound_code: "sm", sample_codes)
+        .map(song => Frozen.of(song))
+    }
+
+    song_of(id)
+  }
 }
 
-fn fill_sample(job: Job) -> Filled { fill(job, id => look_up_sample(id)) }
+fn fill_sample(job: Job) -> Filled {
+  var catalog = SampleCatalog {}
+  fill(job, edit catalog)
+}
 
 fn Filled.ids(self) -> List<Text> { @log.slots.map(slot => copy (slot?.id else "-")) }
 
@@ -34,13 +55,9 @@ test "a song that's passed over keeps its place at the front" {
 }
 
 test "a song isn't looked up until its turn comes" {
-  var asked = List<Text>()
-  _ = fill(job_of(rules_of(), List.filled(2, "Afm Bfm Cfm")), id => {
-    asked.push(id)
-    song_of(id)
-  })
-
-  expect asked == ["Afm", "Bfm"]
+  var catalog = SampleCatalog {}
+  _ = fill(job_of(rules_of(), List.filled(2, "Afm Bfm Cfm")), edit catalog)
+  expect catalog.asked == ["Afm", "Bfm"]
 }
 
 test "a slot that no song can fill is left empty, with the rules that blocked it" {
@@ -59,13 +76,8 @@ test "a category with no usable song leaves its slots empty" {
 
 test "a song that changes on the server is either played or named with its rule" {
   // The library fetches a song again once it has forgotten it.
-  changes_after = each(1..8)
-  var asked = 0
-  filled = fill(job_of(rules_of(tempo: 1), ["Afm", "Bfm"], max_steps_back: 0), id => {
-    asked += 1
-    song_of(if asked > changes_after { "Bsm" } else { id })
-  })
-
+  var catalog = SampleCatalog { changes_after: each(1..8) }
+  filled = fill(job_of(rules_of(tempo: 1), ["Afm", "Bfm"], max_steps_back: 0), edit catalog)
   if filled.log.slots[1] is some(song) {
     expect song.sound.tempo == "s" and filled.gaps == []
   } else {

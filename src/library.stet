@@ -4,6 +4,7 @@ import lru
 import rate_limit
 import unicode
 import web
+import ./catalog { Catalog }
 import ./songs { Song }
 import ./sound_codes { Codebook }
 
@@ -54,10 +55,18 @@ pub fn Library.song_ids(self, category: Str) -> List<Text> {
   Set.of(listing.songs).keys()
 }
 
+pub Library is Catalog {
+  spec fn codes(self) -> Codebook { @codebook }
+  spec fn has_skipped(self, id: Str) -> Bool { @skipped.has(id) }
+  fn look_up(edit self, id: Str) -> Frozen<Song>? fails LibraryFailure { @song(id) }
+}
+
 // Returns none for a song that can't be used, and notes why in `skipped`.
 pub fn Library.song(edit self, id: Str) -> Frozen<Song>? {
   claim identical(@codebook, old @codebook)
   claim if succeeds and result is some(song) { song.id == id and song.is_coded_by(@codebook) }
+  claim if succeeds and result is none { @skipped.has(id) }
+  claim every other, _ in old @skipped { @skipped.has(other) }
 
   if @seen.get(id) is some(song) { return song }
   if @skipped.has(id) { return none }

@@ -62,7 +62,7 @@ fn fill_week(setup: Station, slots: [Slot], edit songs: Library) -> Filled {
     song_ids,
   }
 
-  filler.fill(job, id => songs.song(id))
+  filler.fill(job, edit songs)
 }
 
 // Returns true if every slot was filled.
