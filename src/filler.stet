@@ -8,7 +8,9 @@ import ./catalog { Catalog }
 import ./clocks { Category }
 import ./filled { Filled }
 import ./program_log { Rules }
+import ./rotation { Rotation }
 import ./songs { Song }
+import ./sound_codes { Codebook }
 import ./station { StepLimit }
 
 // What there is to fill, and with what.
@@ -29,12 +31,17 @@ data Attempt {
 type Placement = placed | blocked(List<Frozen<Song>>)
 
 type Filler {
-  slots: [Category],
+  job: read Job,
   filled: Filled,
-  rotations: Map<Category, List<Frozen<Text>>>,  // song ids, starting with the longest rested
-  attempts: List<Attempt>,                       // one for each slot
-  given_up: Set<Int> = Set(),                    // slots that may stay empty
+  rotations: Map<Category, Rotation>,
+  attempts: List<Attempt>,     // one for each slot
+  given_up: Set<Int> = Set(),  // slots that may stay empty
 }
+  claim @filled.log.rules == @job.rules and @filled.log.slots.size <= @job.slots.size
+  claim every category, rotation in @rotations {
+    every id: Text { rotation.has(id) == @job.lists(category, id) }
+  }
+  claim every method { identical(@job, old @job) }
 
 // A song is only looked up when its turn has come, so most of a large library is never fetched.
 pub fn fill<C: Catalog + Owned>(job: Job, edit catalog: C) -> Filled {
@@ -42,9 +49,14 @@ pub fn fill<C: Catalog + Owned>(job: Job, edit catalog: C) -> Filled {
     result.log.rules == job.rules and result.log.slots.size == job.slots.size
   }
 
+  claim if succeeds {
+    job.is_met_by(result, catalog) and catalog.follows(old catalog)
+  }
+
   var filler = Filler(job)
   while filler.next_slot() < job.slots.size {
-    invariant filler.filled.log.rules == job.rules and filler.next_slot() <= job.slots.size
+    invariant identical(filler.job, job)
+    invariant filler.is_sound(catalog) and catalog.follows(old catalog)
 
     if filler.advance(edit catalog) { continue }
 
@@ -62,12 +74,12 @@ pub fn fill<C: Catalog + Owned>(job: Job, edit catalog: C) -> Filled {
 }
 
 fn Filler.new(job: Job) -> Filler {
-  claim result.filled.log.rules == job.rules and result.next_slot() == 0
+  claim identical(result.job, job) and result.next_slot() == 0
 
-  var rotations = Map<Category, List<Frozen<Text>>>()
-  for category, ids in job.song_ids { rotations[category] = ids.map(id => Frozen.of(id)) }
+  var rotations = Map<Category, Rotation>()
+  for category, ids in job.song_ids { rotations[category] = Rotation(ids) }
   Filler {
-    slots: job.slots,
+    job,
     filled: Filled(job.rules),
     rotations,
     attempts: List.filled(job.slots.size, Attempt {}),
@@ -76,17 +88,13 @@ fn Filler.new(job: Job) -> Filler {
 
 fn Filler.next_slot(self) -> Int { @filled.log.slots.size }
 
-// Returns the usable songs of the next slot's category.
-fn Filler.candidates<C: Catalog>(self, edit catalog: C) -> List<Frozen<Song>> {
-  @rotations[@slots[@next_slot()]].filter_map(id => catalog.look_up(id.value))
-}
-
 // ## Going forward
 
 // Settles the next slot, or returns false at a dead end. The search may come to a slot again after
 // giving up on it. It then gets a song if one fits now, and a new report if none does.
 fn Filler.advance<C: Catalog>(edit self, edit catalog: C) -> Bool {
-  claim @filled.log.rules == old @filled.log.rules
+  proved require @is_sound(catalog)
+  claim if succeeds { @is_sound(catalog) and catalog.follows(old catalog) }
   claim if succeeds {
     @next_slot() == old @next_slot() + if result { 1 } else { 0 }
   }
@@ -103,7 +111,8 @@ fn Filler.advance<C: Catalog>(edit self, edit catalog: C) -> Bool {
 // Fills the next slot if any of its songs fits, or else leaves it empty. The report is about the
 // very songs that were tried, since one that's looked up again may have changed on the server.
 fn Filler.settle<C: Catalog>(edit self, edit catalog: C) {
-  claim @filled.log.rules == old @filled.log.rules
+  proved require @is_sound(catalog)
+  claim if succeeds { @is_sound(catalog) and catalog.follows(old catalog) }
   claim if succeeds { @next_slot() == old @next_slot() + 1 }
 
   if @place_song(first_turn: 0, edit catalog) is :blocked(songs) { @filled.leave_empty(songs) }
@@ -112,22 +121,38 @@ fn Filler.settle<C: Catalog>(edit self, edit catalog: C) {
 // Fills the next slot with the first song from `first_turn` on that fits, and sends it to the back
 // of its rotation.
 fn Filler.place_song<C: Catalog>(edit self, first_turn: Int, edit catalog: C) -> Placement {
-  claim @filled.log.rules == old @filled.log.rules
+  proved require @is_sound(catalog)
+  claim if succeeds { @is_sound(catalog) and catalog.follows(old catalog) }
   claim if succeeds {
     @next_slot() == old @next_slot() + if result is :placed { 1 } else { 0 }
   }
 
   claim if succeeds and result is :blocked(songs) {
-    every song in songs { not @filled.log.fits(song.value) }
+    @next_slot() < @job.slots.size
+      and (every song in songs { not @filled.log.fits(song.value) })
+      and if first_turn == 0 {
+        @job.are_all_usable(@job.slots[@next_slot()], songs, catalog)
+      }
   }
 
   at = @next_slot()
-  edit rotation = @rotations[@slots[at]]
+  category = @job.slots[at]
+  edit rotation = @rotations[category]
   var blocked = List<Frozen<Song>>()
-  for turn in first_turn..rotation.size {
-    song = catalog.look_up(rotation[turn].value) else continue
+  for turn in first_turn..rotation.ids.size {
+    invariant @next_slot() == at and @is_sound(catalog) and catalog.follows(old catalog)
+    invariant identical(rotation, (old @rotations)[category])
+    invariant every song in blocked {
+      not @filled.log.fits(song.value) and @job.offers(category, song.value, catalog.codes())
+    }
+
+    invariant every done in first_turn..turn {
+      is_accounted_for(rotation.ids[done].value, blocked, catalog)
+    }
+
+    song = catalog.look_up(rotation.ids[turn].value) else continue
     if @filled.try_add(song) {
-      rotation.push(rotation.remove(turn))
+      rotation.send_to_back(turn)
       @attempts[at].turn = turn
       return :placed
     }
@@ -143,14 +168,16 @@ fn Filler.place_song<C: Catalog>(edit self, first_turn: Int, edit catalog: C) ->
 // Changes earlier choices until the next slot is filled. Returns false, with the search left
 // partway, if that takes more than `max_steps` or no change could help.
 fn Filler.unblock<C: Catalog>(edit self, max_steps: StepLimit, edit catalog: C) -> Bool {
+  proved require @is_sound(catalog)
+  claim if succeeds { @is_sound(catalog) and catalog.follows(old catalog) }
   claim Filler.step_back.calls.size <= max_steps
-  claim @filled.log.rules == old @filled.log.rules
   claim if succeeds and result { @next_slot() == old @next_slot() + 1 }
 
   blocked = @next_slot()
   var steps = 0
   while @next_slot() <= blocked {
     invariant Filler.step_back.calls.size == steps and steps <= max_steps
+    invariant @is_sound(catalog) and catalog.follows(old catalog)
 
     if @advance(edit catalog) { continue }
 
@@ -158,7 +185,7 @@ fn Filler.unblock<C: Catalog>(edit self, max_steps: StepLimit, edit catalog: C) 
     culprit = suspects.keys().max() else return false
     while @next_slot() > culprit {
       invariant Filler.step_back.calls.size == steps and steps <= max_steps
-      invariant @filled.log.rules == old @filled.log.rules and @next_slot() <= blocked
+      invariant @is_sound(catalog) and @next_slot() <= blocked
 
       if steps == max_steps { return false }
       @step_back()
@@ -175,21 +202,69 @@ fn Filler.unblock<C: Catalog>(edit self, max_steps: StepLimit, edit catalog: C) 
 
 // Returns the earlier slots that had a part in the dead end at the next slot.
 fn Filler.suspects<C: Catalog>(self, edit catalog: C) -> Set<Int> {
+  claim catalog.follows(old catalog)
+
   var suspects = copy @attempts[@next_slot()].suspects
-  for song in @candidates(edit catalog) { suspects.extend(@filled.log.slots_against(song.value)) }
+  for id in @rotations[@job.slots[@next_slot()]].ids {
+    invariant catalog.follows(old catalog)
+
+    song = catalog.look_up(id.value) else continue
+    suspects.extend(@filled.log.slots_against(song.value))
+  }
+
   suspects
 }
 
 // Forgets what was tried at the next slot, and reopens the one before it.
 fn Filler.step_back(edit self) {
+  claim @next_slot() == old @next_slot() - 1
+  claim @filled.log.slots.is_prefix_of(old @filled.log.slots)
+    and @filled.tried.is_prefix_of(old @filled.tried)
+
   @attempts[@next_slot()] = Attempt {}
 
   at = @next_slot() - 1
-  if @filled.log.slots[at] is not none {
-    edit rotation = @rotations[@slots[at]]
-    id = rotation.pop() else panic("the latest song is at the back of its rotation")
-    rotation.insert(@attempts[at].turn, id)
-  }
+  if @filled.log.slots[at] is not none { @rotations[@job.slots[at]].bring_back(@attempts[at].turn) }
 
   @filled.remove_last()
+}
+
+// ## What the claims ask of a log
+
+// Each song is from its slot's category, and has the sound that its code stands for. Each empty
+// slot was tried with all of its category's usable songs, which Filled's own claims say were
+// blocked.
+pub spec fn Job.is_met_by<C: Catalog>(self, filled: Filled, catalog: C) -> Bool {
+  filled.log.slots.size <= @slots.size and every at, slot in filled.log.slots {
+    match slot {
+      some(song) => @offers(@slots[at], song.value, catalog.codes())
+      none => @are_all_usable(@slots[at], filled.tried[at], catalog)
+    }
+  }
+}
+
+spec fn Filler.is_sound<C: Catalog>(self, catalog: C) -> Bool { @job.is_met_by(@filled, catalog) }
+
+spec fn Job.lists(self, category: Category, id: Str) -> Bool {
+  @song_ids.get(category) is some(ids) and any listed in ids { listed == id }
+}
+
+spec fn Job.offers(self, category: Category, song: Song, codes: Codebook) -> Bool {
+  @lists(category, song.id) and song.is_coded_by(codes)
+}
+
+// These songs are all from the category, and it has no others but those that were skipped.
+spec fn Job.are_all_usable<C: Catalog>(
+  self,
+  category: Category,
+  songs: [Frozen<Song>],
+  catalog: C,
+) -> Bool {
+  (every song in songs { @offers(category, song.value, catalog.codes()) }) and every id: Text {
+    if @lists(category, id) { is_accounted_for(id, songs, catalog) }
+  }
+}
+
+spec fn is_accounted_for<C: Catalog>(id: Str, songs: [Frozen<Song>], catalog: C) -> Bool {
+  catalog.has_skipped(id) or any song in songs { song.id == id }
 }

@@ -4,7 +4,6 @@ import ./program_log { Rule }
 import ./samples {
   Artist, SmallRules, SmallSong, is_broken, obeys, rules_of, sample_codes, song_of,
 }
-import ./sound_codes { Codebook }
 
 // Each slot is given as the ids of its category's songs, which are also that category's name.
 fn job_of(rules: Rules, slots: [Text], max_steps_back: Int = 100) -> Job {
