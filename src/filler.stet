@@ -42,6 +42,11 @@ type Filler {
     every id: Text { rotation.has(id) == @job.lists(category, id) }
   }
   claim every method { identical(@job, old @job) }
+  // A slot can only be empty once `extend_log` has given up on it.
+  claim every at, slot in @filled.log.slots {
+    if slot is none { @given_up.has(at) }
+  }
+  claim every method except [extend_log] { identical(@given_up, old @given_up) }
 
 // A song is only looked up when its turn has come, so most of a large library is never fetched.
 pub fn fill<C: Catalog + Owned>(job: Job, edit catalog: C) -> Filled {
@@ -53,21 +58,18 @@ pub fn fill<C: Catalog + Owned>(job: Job, edit catalog: C) -> Filled {
     job.is_met_by(result, catalog) and catalog.follows(old catalog)
   }
 
+  // Each slot gets one call of `extend_log`, and so one limit's worth of going back.
+  claim if succeeds { Filler.extend_log.calls.size == job.slots.size }
+  claim before Filler.extend_log(filler, _) { filler.job.max_steps_back == job.max_steps_back }
+  claim never uses Filler.step_back except [Filler.extend_log]
+  claim never uses Filled.remove_last except [Filler.step_back]
+
   var filler = Filler(job)
   while filler.next_slot() < job.slots.size {
-    invariant identical(filler.job, job)
+    invariant identical(filler.job, job) and Filler.extend_log.calls.size == filler.next_slot()
     invariant filler.is_sound(catalog) and catalog.follows(old catalog)
 
-    if filler.advance(edit catalog) { continue }
-
-    // Going back is tried on a copy, so that the earlier choices stand if it doesn't help.
-    var trial = copy filler
-    if trial.unblock(job.max_steps_back, edit catalog) {
-      filler = trial
-    } else {
-      filler.given_up.add(filler.next_slot())
-      filler.settle(edit catalog)
-    }
+    filler.extend_log(edit catalog)
   }
 
   filler.filled
@@ -87,6 +89,30 @@ fn Filler.new(job: Job) -> Filler {
 }
 
 fn Filler.next_slot(self) -> Int { @filled.log.slots.size }
+
+// Adds one slot to the log, and goes back for it if it's blocked.
+fn Filler.extend_log<C: Catalog>(edit self, edit catalog: C) {
+  proved require @is_sound(catalog)
+  claim if succeeds { @is_sound(catalog) and catalog.follows(old catalog) }
+  claim if succeeds { @next_slot() == old @next_slot() + 1 }
+  claim Filler.step_back.calls.size <= old @job.max_steps_back
+  claim if succeeds {
+    every at in @given_up {
+      (old @given_up).has(at) or at == old @next_slot() and is_search_over(@job.max_steps_back)
+    }
+  }
+
+  if @advance(edit catalog) { return }
+
+  // Going back is tried on a copy, so that the earlier choices stand if it doesn't help.
+  var trial = copy self
+  if trial.unblock(edit catalog) {
+    self = trial
+  } else {
+    @given_up.add(@next_slot())
+    @settle(edit catalog)
+  }
+}
 
 // ## Going forward
 
@@ -111,7 +137,7 @@ fn Filler.advance<C: Catalog>(edit self, edit catalog: C) -> Bool {
 // Fills the next slot if any of its songs fits, or else leaves it empty. The report is about the
 // very songs that were tried, since one that's looked up again may have changed on the server.
 fn Filler.settle<C: Catalog>(edit self, edit catalog: C) {
-  proved require @is_sound(catalog)
+  proved require @is_sound(catalog) and @given_up.has(@next_slot())
   claim if succeeds { @is_sound(catalog) and catalog.follows(old catalog) }
   claim if succeeds { @next_slot() == old @next_slot() + 1 }
 
@@ -166,14 +192,16 @@ fn Filler.place_song<C: Catalog>(edit self, first_turn: Int, edit catalog: C) ->
 // ## Going back
 
 // Changes earlier choices until the next slot is filled. Returns false, with the search left
-// partway, if that takes more than `max_steps` or no change could help.
-fn Filler.unblock<C: Catalog>(edit self, max_steps: StepLimit, edit catalog: C) -> Bool {
+// partway, if that takes more steps than the job allows, or no change could help.
+fn Filler.unblock<C: Catalog>(edit self, edit catalog: C) -> Bool {
   proved require @is_sound(catalog)
   claim if succeeds { @is_sound(catalog) and catalog.follows(old catalog) }
-  claim Filler.step_back.calls.size <= max_steps
+  claim Filler.step_back.calls.size <= old @job.max_steps_back
+  claim if succeeds and not result { is_search_over(@job.max_steps_back) }
   claim if succeeds and result { @next_slot() == old @next_slot() + 1 }
 
   blocked = @next_slot()
+  max_steps = @job.max_steps_back
   var steps = 0
   while @next_slot() <= blocked {
     invariant Filler.step_back.calls.size == steps and steps <= max_steps
@@ -244,6 +272,12 @@ pub spec fn Job.is_met_by<C: Catalog>(self, filled: Filled, catalog: C) -> Bool 
 }
 
 spec fn Filler.is_sound<C: Catalog>(self, catalog: C) -> Bool { @job.is_met_by(@filled, catalog) }
+
+// Going back has used up the limit, or has come to a dead end that no earlier slot had a part in.
+spec fn is_search_over(max_steps: StepLimit) -> Bool {
+  Filler.step_back.calls.size == max_steps
+    or any Filler.suspects returned found { found.is_empty() }
+}
 
 spec fn Job.lists(self, category: Category, id: Str) -> Bool {
   @song_ids.get(category) is some(ids) and any listed in ids { listed == id }
