@@ -7,17 +7,39 @@ import ./library { SkipReason }
 
 const slot_columns: List<Text> = ["date", "day", "time", "category"]
 const song_columns: List<Text> = ["song_id", "title", "artist", "sound_code", "tempo", "voice"]
+const byte_order_mark = "\u{feff}"  // Excel needs this to show accented letters.
 
 // Returns a row for each slot, whether it's filled or empty.
 pub fn log_csv(slots: [Slot], filled: Filled) -> Text {
-  require slots.size == filled.log.slots.size
+  claim spells_log(result, slots, filled)
 
-  reasons = Map<Int, Text>.of(filled.gaps, gap => (gap.at, reason_for(gap)))
+  rows = log_rows(slots, filled)
 
   // Titles come from another server, so a spreadsheet mustn't run them as formulas.
   var writer = csv.Writer.for_people(',')
-  writer.write_row(slot_columns + song_columns + ["why_empty"])
+  for at, row in rows {
+    invariant writer.escapes_formulas()
+      and writer.separator_byte() == ','
+      and writer.is_between_rows()
+    invariant csv.is_written_table(writer.pending_text(), rows[..at], ',', for_people: true)
+
+    spec before = writer
+    writer.write_row(row)
+    proof csv.written_table_grows(writer.pending_text(), before.pending_text(), rows, at, writer)
+  }
+
+  "{byte_order_mark}{writer.take_text()}"
+}
+
+fn log_rows(slots: [Slot], filled: Filled) -> List<List<Text>> {
+  require slots.size == filled.log.slots.size
+  claim are_rows_of(result, slots, filled)
+
+  reasons = Map<Int, Text>.of(filled.gaps, gap => (gap.at, reason_for(gap)))
+  var rows: List<List<Text>> = [slot_columns + song_columns + ["why_empty"]]
   for at, slot in slots {
+    invariant are_rows_of(rows, slots[..at], filled)
+
     slot_cells: List<Text> = ["{slot.date}", slot.day().name, slot.time(), slot.category]
     song_cells: List<Text> = if filled.log.slots[at] is some(song) {
       [song.id, song.title, song.artist, song.sound_code, song.sound.tempo, song.sound.voice, ""]
@@ -25,23 +47,30 @@ pub fn log_csv(slots: [Slot], filled: Filled) -> Text {
       List<Text>.filled(song_columns.size, "") + [reasons[at]]
     }
 
-    writer.write_row(slot_cells + song_cells)
+    rows.push(slot_cells + song_cells)
   }
 
-  "\u{feff}{writer.take_text()}"  // Excel needs this mark to show accented letters.
+  rows
 }
 
 // Returns a line for each empty slot, and then a count.
 pub fn summary(slots: [Slot], gaps: [Gap]) -> Text {
-  var text = ""
-  for gap in gaps {
-    slot = slots[gap.at]
-    category = printf.replace_control_chars(slot.category)
-    text.add("{slot.day()} {slot.date} {slot.time()} {category}: {reason_for(gap)}\n")
-  }
+  claim result
+    == gaps.flat_map(gap => gap_line(slots[gap.at], gap).bytes)
+      + count_line(slots.size - gaps.size, slots.size)
 
-  filled_count = slots.size - gaps.size
-  text + "Filled {filled_count.with_commas()} of {slots.size.with_noun("slot", "slots")}.\n"
+  var text = ""
+  for gap in gaps { text.add(gap_line(slots[gap.at], gap)) }
+  text + count_line(slots.size - gaps.size, slots.size)
+}
+
+fn gap_line(slot: Slot, gap: Gap) -> Text {
+  category = printf.replace_control_chars(slot.category)
+  "{slot.day()} {slot.date} {slot.time()} {category}: {reason_for(gap)}\n"
+}
+
+fn count_line(filled_count: Int, slot_count: Int) -> Text {
+  "Filled {filled_count.with_commas()} of {slot_count.with_noun("slot", "slots")}.\n"
 }
 
 fn reason_for(gap: Gap) -> Text {
@@ -61,4 +90,41 @@ pub fn skipped_song(id: Str, reason: SkipReason) -> Text {
   }
 
   "skipped song \"{id}\": {why}"
+}
+
+// ## The saved log, as the claims state it
+
+// The text is CSV that reads back as the log's rows, whatever is in their cells.
+pub spec fn spells_log(text: [u8], slots: [Slot], filled: Filled) -> Bool {
+  text.starts_with(byte_order_mark) and any rows: List<List<Text>> {
+    are_rows_of(rows, slots, filled)
+      and csv.is_written_table(text[byte_order_mark.size..], rows, ',', for_people: true)
+  }
+}
+
+// After the heading, there's one row for each slot, in the same order, with what the log has there.
+spec fn are_rows_of(rows: [List<Text>], slots: [Slot], filled: Filled) -> Bool {
+  rows.size == slots.size + 1
+    and slots.size <= filled.log.slots.size
+    and (every row in rows { row.size == 11 })
+    and every at, slot in slots { is_row_of(rows[at + 1], slot, at, filled) }
+}
+
+spec fn is_row_of(row: [Text], slot: Slot, at: Int, filled: Filled) -> Bool {
+  row is [date, day, time, category, id, title, artist, code, tempo, voice, why_empty]
+    and date == "{slot.date}"
+    and day == slot.day().name
+    and time == slot.time()
+    and category == slot.category
+    and match filled.log.slots.get(at) {
+      some(some(song)) => id == song.id
+        and title == song.title
+        and artist == song.artist
+        and code == song.sound_code
+        and tempo == song.sound.tempo
+        and voice == song.sound.voice
+        and why_empty == ""
+      else => (every cell in row[4..10] { cell == "" })
+        and any gap in filled.gaps { gap.at == at and why_empty == reason_for(gap) }
+    }
 }
