@@ -48,6 +48,11 @@ pub fn Library.new(
 
 // Returns the ids of a category's songs, each once, in the server's order.
 pub fn Library.song_ids(self, category: Str) -> List<Text> {
+  claim if succeeds {
+    last web.Client.get_json<Listing> returned sent
+      and every id: Text { result.has(id) == sent.songs.has(id) }
+  }
+
   listing = @api.get_json<Listing>("/songs?category={category}") catch e {
     fail LibraryFailure { message: "can't list category \"{category}\": {e.operator_message()}" }
   }
@@ -67,6 +72,9 @@ pub fn Library.song(edit self, id: Str) -> Frozen<Song>? {
   claim if succeeds and result is some(song) { song.id == id and song.is_coded_by(@codebook) }
   claim if succeeds and result is none { @skipped.has(id) }
   claim every other, _ in old @skipped { @skipped.has(other) }
+  claim every other, _ in @skipped {
+    (old @skipped).has(other) or other == id and Library.fetch_song failed SkipReason
+  }
 
   if @seen.get(id) is some(song) { return song }
   if @skipped.has(id) { return none }
@@ -93,6 +101,12 @@ fn Library.fetch_song(self, id: Str) -> Song {
       and (sent.title else "") == result.title
   }
 
+  // A song is only skipped for what the server said of it, and never because the server was down.
+  claim if fails SkipReason {
+    (any web.Client.get_json<Metadata> failed e { e.cause is :missing })
+      or any web.Client.get_json<Metadata> returned sent { is_unusable(sent, @codebook) }
+  }
+
   metadata = @api.get_json<Metadata>("/songs/{id}") catch e {
     if e.cause is :missing { fail SkipReason.not_found }
     fail LibraryFailure { message: "can't fetch song \"{id}\": {e.operator_message()}" }
@@ -109,4 +123,12 @@ fn Library.fetch_song(self, id: Str) -> Song {
   code = metadata.sound_code else fail SkipReason.no_sound_code
   song = Song(id, title: metadata.title else "", artist, sound_code: code, @codebook)
   song else fail SkipReason.undefined_sound_code(code)
+}
+
+// The reply is about a song, but doesn't name its artist or give it one of the station's codes.
+spec fn is_unusable(sent: Metadata, codebook: Codebook) -> Bool {
+  has_artist = sent.artist is some(artist) and not unicode.trim(artist).is_empty()
+  has_code = sent.sound_code is some(code) and codebook.sounds.has(code)
+  (sent.title is not none or sent.artist is not none or sent.sound_code is not none)
+    and not (has_artist and has_code)
 }
