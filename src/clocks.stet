@@ -27,13 +27,7 @@ pub fn Slot.time(self) -> Text { "{@hour.zero_pad(2)}:{@minute.zero_pad(2)}" }
 
 // Returns the song slots of the seven days from `start`, in the order that they go on air.
 pub fn week_slots(clocks: [HourClock], start: WeekStart) -> List<Slot> {
-  claim is_in_air_order(result)
-
-  // They're exactly the slots that the clocks mark.
-  claim every slot in result { is_marked(slot, clocks, start) }
-  claim every slot: Slot {
-    if is_marked(slot, clocks, start) { result.has(slot) }
-  }
+  claim is_week_of(result, clocks, start)
 
   var slots = List<Slot>()
   for offset in 0..7 {
@@ -100,6 +94,15 @@ fn day_of(date: time.Date) -> Day {
 
 // ## The week, as the claims state it
 
+// They're exactly the slots that the clocks mark, in the order that they go on air.
+pub spec fn is_week_of(slots: [Slot], clocks: [HourClock], start: time.Date) -> Bool {
+  is_in_air_order(slots)
+    and (every slot in slots { is_marked(slot, clocks, start) })
+    and every slot: Slot {
+      if is_marked(slot, clocks, start) { slots.has(slot) }
+    }
+}
+
 // Counts minutes by the wall clock, from the start of 1970.
 spec fn minute_number(date: time.Date, hour: Int, minute: Int) -> Int {
   (time.epoch_day(date) * 24 + hour) * 60 + minute
@@ -108,7 +111,7 @@ spec fn minute_number(date: time.Date, hour: Int, minute: Int) -> Int {
 spec fn Slot.air_time(self) -> Int { minute_number(@date, @hour, @minute) }
 
 // Each slot goes on air later than all those before it.
-pub spec fn is_in_air_order(slots: [Slot]) -> Bool {
+spec fn is_in_air_order(slots: [Slot]) -> Bool {
   every later in 0..slots.size {
     every earlier in 0..later { slots[earlier].air_time() < slots[later].air_time() }
   }
@@ -120,7 +123,7 @@ spec fn is_in_hours_of(slot: Slot, clock: HourClock) -> Bool {
 }
 
 // The slot is in the week, and the first clock that covers its hour lists it.
-pub spec fn is_marked(slot: Slot, clocks: [HourClock], start: time.Date) -> Bool {
+spec fn is_marked(slot: Slot, clocks: [HourClock], start: time.Date) -> Bool {
   0 <= time.epoch_day(slot.date) - time.epoch_day(start) < 7 and any chosen in 0..clocks.size {
     is_in_hours_of(slot, clocks[chosen])
       and (every earlier in 0..chosen { not is_in_hours_of(slot, clocks[earlier]) })

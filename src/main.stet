@@ -11,6 +11,7 @@ import ./filled { Filled }
 import ./filler { Job }
 import ./library { Library }
 import ./report
+import ./songs { Song }
 import ./station { Station }
 
 // Fills the song slots of a week's program log, from the library server at LIBRARY_URL.
@@ -25,7 +26,22 @@ Options is cli.Cli { station as "STATION", week as "--week DATE" }
 // The ways that a run can fail. Each one holds the message for the user.
 type Failure = bad_input(Text) | library_failed(Text) | write_failed(Text)
 
+// Only `run` changes a file, and only by saving the log whole.
+claim never uses files except [files.read, io.is_same_file, io.save]
+claim never uses io.save except [run]
+
+// Every song that's played or tried was made from a reply of the library server.
+claim never uses Song.new except [Library.fetch_song]
+
 fn read_station(options: Options) -> Station {
+  claim if succeeds {
+    any io.read(path) returned contents {
+      path == options.station.path() and any station.parse(source) returned setup {
+        source == contents and identical(result, setup)
+      }
+    }
+  }
+
   path = options.station.path()
   contents = io.read(path) catch e { fail Failure.bad_input("{e}") }
   is_overwritten = io.is_same_file(path, options.out.path()) catch e {
@@ -50,8 +66,19 @@ fn fill_week(setup: Station, slots: [Slot], edit songs: Library) -> Filled {
     result.log.rules == setup.rules and result.log.slots.size == slots.size
   }
 
+  claim if succeeds {
+    identical(songs.codebook, old songs.codebook) and is_filled_from(songs, slots, result)
+  }
+
+  // The limit on going back is the station's, and there's one search to spend it on.
+  claim filler.fill.calls.size <= 1
+  claim before filler.fill<Library>(job, _) { job.max_steps_back == setup.max_steps_back }
+
   var song_ids = Map<Category, List<Text>>()
-  for slot in slots {
+  for at, slot in slots {
+    invariant every done in slots[..at] { song_ids.has(done.category) }
+    invariant every category, ids in song_ids { was_listed(category, ids) }
+
     if not song_ids.has(slot.category) { song_ids[slot.category] = songs.song_ids(slot.category) }
   }
 
@@ -70,6 +97,32 @@ fn run(options: Options) -> Bool {
   // The log is only saved after the whole week has been worked out.
   claim before io.save(_, _) { fill_week returned _ }
 
+  // It's the log of the week that was asked for, by this station's clocks, rules and sound codes.
+  claim before io.save(path, text) {
+    path == options.out.path() and any read_station returned setup {
+      any fill_week(_, slots, songs) returned filled {
+        clocks.is_week_of(slots, setup.clocks, options.week)
+          and filled.log.rules == setup.rules
+          and identical(songs.codebook, setup.codebook)
+          and report.spells_log(text, slots, filled)
+      }
+    }
+  }
+
+  // The week is filled once, with the settings that were read.
+  claim fill_week.calls.size <= 1 and read_station.calls.size <= 1
+  claim before fill_week(given, _, _) {
+    last read_station returned setup and identical(given, setup)
+  }
+
+  // What's printed and returned is about the log that was saved.
+  claim if succeeds {
+    io.save returned _ and any fill_week(_, slots, _) returned filled {
+      io.printed() == report.summary(slots, filled.gaps)
+        and result == every slot in filled.log.slots { slot is not none }
+    }
+  }
+
   setup = read_station(options)
   slots = clocks.week_slots(setup.clocks, options.week)
   var songs = Library(library_site(), setup.request_limit, setup.codebook)
@@ -85,6 +138,21 @@ fn run(options: Options) -> Bool {
   }
 
   filled.gaps.is_empty()
+}
+
+// The log was filled for these slots' categories, with the songs that the server listed for each.
+spec fn is_filled_from(songs: Library, slots: [Slot], filled: Filled) -> Bool {
+  any filler.fill<Library>(job, _) returned _ {
+    job.is_met_by(filled, songs) and job.slots.size == slots.size and every at, slot in slots {
+      job.slots[at] == slot.category
+        and job.song_ids.get(slot.category) is some(ids)
+        and was_listed(slot.category, ids)
+    }
+  }
+}
+
+spec fn was_listed(category: Category, ids: [Text]) -> Bool {
+  any Library.song_ids(_, asked) returned listed { asked == category and listed == ids }
 }
 
 // Escapes any control characters, since a message may quote the library server.

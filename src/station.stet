@@ -34,6 +34,19 @@ type WindowSeconds = Int where 1 <= it <= 31_622_400
 data RequestLimit is Json { requests: RequestCount, seconds: WindowSeconds }
 
 pub fn parse(contents: [u8]) -> Station {
+  // Each setting is the one in the file.
+  claim if succeeds {
+    any json.decode_strict<StationFile>(source) returned file {
+      source == contents
+        and result.rules == file.rules
+        and result.max_steps_back == file.max_steps_back
+        and result.codebook.sounds == file.sound_codes
+        and result.clocks == file.clocks
+        and result.request_limit.n == file.request_limit.requests
+        and result.request_limit.per == Duration.from_seconds(file.request_limit.seconds)
+    }
+  }
+
   // Strict reading refuses a misspelled name, and a sound code that's defined twice.
   file = json.decode_strict<StationFile>(contents) catch e {
     fail InvalidStation { message: "{e}" }
