@@ -23,6 +23,7 @@ pub type Library {
   claim every entry in @seen.entries {
     entry.value.id == entry.key and entry.value.is_coded_by(@codebook)
   }
+  claim every method { identical(@api, old @api) }
 
 pub data LibraryFailure { message: Text }
 
@@ -36,6 +37,7 @@ pub fn Library.new(
   cache_size: Int = default_cache_size,
 ) -> Library {
   claim identical(result.codebook, codebook) and result.skipped.is_empty()
+  claim result.api.max_rate == request_limit
 
   // Every request only reads, so it's safe to send again. `max_rate` counts the retries too.
   retry = web.Retry { max_attempts: 5, first_delay: 1s, max_delay: 8s }
@@ -48,6 +50,7 @@ pub fn Library.new(
 
 // Returns the ids of a category's songs, each once, in the server's order.
 pub fn Library.song_ids(self, category: Str) -> List<Text> {
+  claim before web.Client.get_json(client, _) { client.max_rate == @api.max_rate }
   claim if succeeds {
     last web.Client.get_json<Listing> returned sent
       and every id: Text { result.has(id) == sent.songs.has(id) }
@@ -91,6 +94,7 @@ pub fn Library.song(edit self, id: Str) -> Frozen<Song>? {
 // Only a 404 means that the song is gone. Skipping songs while the server is in trouble would give
 // a log that blames the rules for its empty slots.
 fn Library.fetch_song(self, id: Str) -> Song {
+  claim before web.Client.get_json(client, _) { client.max_rate == @api.max_rate }
   claim if succeeds { result.id == id and result.is_coded_by(@codebook) }
 
   // Its artist and its sound code are the ones that the server sent.

@@ -30,6 +30,11 @@ type Failure = bad_input(Text) | library_failed(Text) | write_failed(Text)
 claim never uses files except [files.read, io.is_same_file, io.save]
 claim never uses io.save except [run]
 
+// Every request goes through the one Library, whose client keeps to the request limit.
+claim never uses network except [web.Client.get_json]
+claim never uses web.Client.get_json except [Library.song_ids, Library.fetch_song]
+claim never uses Library.new except [run]
+
 // Every song that's played or tried was made from a reply of the library server.
 claim never uses Song.new except [Library.fetch_song]
 
@@ -113,6 +118,11 @@ fn run(options: Options) -> Bool {
   claim fill_week.calls.size <= 1 and read_station.calls.size <= 1
   claim before fill_week(given, _, _) {
     last read_station returned setup and identical(given, setup)
+  }
+
+  claim Library.new.calls.size <= 1
+  claim before Library.new(_, request_limit) {
+    last read_station returned setup and request_limit == setup.request_limit
   }
 
   // What's printed and returned is about the log that was saved.
