@@ -41,6 +41,9 @@ type Filler {
   claim every category, rotation in @rotations {
     every id: Text { rotation.has(id) == @job.lists(category, id) }
   }
+  claim every at, attempt in @attempts {
+    every suspect in attempt.suspects { suspect < at }
+  }
   claim every method { identical(@job, old @job) }
   // A slot can only be empty once `extend_log` has given up on it.
   claim every at, slot in @filled.log.slots {
@@ -197,6 +200,9 @@ fn Filler.unblock<C: Catalog>(edit self, edit catalog: C) -> Bool {
   proved require @is_sound(catalog)
   claim if succeeds { @is_sound(catalog) and catalog.follows(old catalog) }
   claim Filler.step_back.calls.size <= old @job.max_steps_back
+
+  // Nor can it go round and round without taking a step.
+  claim Filler.advance.calls.size <= 2 * (old @job.max_steps_back) + 1
   claim if succeeds and not result { is_search_over(@job.max_steps_back) }
   claim if succeeds and result { @next_slot() == old @next_slot() + 1 }
 
@@ -206,12 +212,17 @@ fn Filler.unblock<C: Catalog>(edit self, edit catalog: C) -> Bool {
   while @next_slot() <= blocked {
     invariant Filler.step_back.calls.size == steps and steps <= max_steps
     invariant @is_sound(catalog) and catalog.follows(old catalog)
+    invariant Filler.advance.calls.size <= 2 * steps + @next_slot() - blocked
 
     if @advance(edit catalog) { continue }
 
     var suspects = @suspects(edit catalog)
     culprit = suspects.keys().max() else return false
+    spec dead_end = @next_slot()
     while @next_slot() > culprit {
+      invariant culprit <= @next_slot() <= dead_end
+      invariant Filler.advance.calls.size
+        <= 2 * steps + @next_slot() - blocked + if @next_slot() == dead_end { 1 } else { 0 }
       invariant Filler.step_back.calls.size == steps and steps <= max_steps
       invariant @is_sound(catalog) and @next_slot() <= blocked
 
@@ -231,10 +242,14 @@ fn Filler.unblock<C: Catalog>(edit self, edit catalog: C) -> Bool {
 // Returns the earlier slots that had a part in the dead end at the next slot.
 fn Filler.suspects<C: Catalog>(self, edit catalog: C) -> Set<Int> {
   claim catalog.follows(old catalog)
+  claim if succeeds {
+    every suspect in result { suspect < @next_slot() }
+  }
 
   var suspects = copy @attempts[@next_slot()].suspects
   for id in @rotations[@job.slots[@next_slot()]].ids {
     invariant catalog.follows(old catalog)
+    invariant every suspect in suspects { suspect < @next_slot() }
 
     song = catalog.look_up(id.value) else continue
     suspects.extend(@filled.log.slots_against(song.value))

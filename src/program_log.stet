@@ -66,6 +66,9 @@ pub fn ProgramLog.remove_last(edit self) { _ = @slots.pop() }
 // Returns slots whose songs are enough to keep this one out of the next slot, or an empty list if
 // it fits. It won't fit until one of them changes.
 pub fn ProgramLog.slots_against(self, song: Song) -> List<Int> {
+  claim result.is_empty() == @fits(song)
+  claim every at in result { 0 <= at < @slots.size }
+
   if @recent_play(song) is some(at) { return [at] }
 
   run_length = if @would_break(:tempo_run, song) {
