@@ -99,6 +99,15 @@ test "each slot that's reopened is one step, and those between aren't varied" {
   expect fill_sample(job_of(rules, slots, max_steps_back: each(0..3))).summary() == "Afm Cfm Ffm -"
 }
 
+test "going back finds the one slot that can change, however many had a part" {
+  free = each(0..8)
+  ids: List<Text> = ["Afm", "Bfm", "Cfm", "Dfm", "Efm", "Ffm", "Gfm", "Hfm"]
+  var slots = ids + [ids.join(" ")], expected = ids + [ids[free]]
+  slots[free] = "{ids[free]} Zfm"
+  expected[free] = "Zfm"
+  expect fill_sample(job_of(rules_of(separation: 8), slots)).ids() == expected
+}
+
 test "when the limit runs out, the earlier choices and their rotation stand" {
   first = "Afm Bfm Cfm Dsm"
   slots: List<Text> = [first, "Efm", "nothing", first]

@@ -9,7 +9,8 @@ with fake_net, Http = client.new_pool(quiet: true)
 const fast_female = Sound { tempo: "fast", voice: "female" }
 const good_song = `{"title": "Dawn", "artist": "The Owls", "sound_code": "FF", "year": 1999}`
 
-data Reply { status: Int = 200, body: Text = good_song }
+type Delivery = answer | hang_up | stay_silent
+data Reply { status: Int = 200, body: Text = good_song, delivery: Delivery = :answer }
 data Request { path: Text, at_ms: Int }
 data Exchange { answer: Text, requests: List<Request> }
 
@@ -32,7 +33,11 @@ fn exchange(
       message = test_peers.read_http_message(edit received) else return []
       reply = replies[min(requests.size, replies.size - 1)]
       requests.push(Request { path: message.words().list()[1], at_ms: event.at_ms })
-      test_peers.response_steps(5, reply.status, reply.body)
+      match reply.delivery {
+        :answer => test_peers.response_steps(5, reply.status, reply.body)
+        :hang_up => [test_peers.Step { after_ms: 5, action: :close }]
+        :stay_silent => []
+      }
     },
     () => {
       var library = Library(site, rate_limit.WindowLimit { n: 3, per: 1s }, codebook, cache_size: 2)
@@ -75,6 +80,16 @@ test "a song has its metadata, and its code's sound" {
   })
 }
 
+test "a song is asked for by its exact id" {
+  (id, path) = each(
+    (" Ab ", "/songs/%20Ab%20"),
+    ("a/b?c#d", "/songs/a%2Fb%3Fc%23d"),
+    ("é%", "/songs/%C3%A9%25"),
+  )
+  looked_up = exchange([Reply {}], library => library.song(id)?.id else "-")
+  expect looked_up.answer == id and looked_up.paths() == [path]
+}
+
 test "a song with no title can still be played" {
   expect look_up([Reply { body: `{"artist": "Bo", "sound_code": "FF"}` }], "a").answer == ""
 }
@@ -100,6 +115,31 @@ test "a song that can't be used is skipped, and only asked for once" {
 test "a busy server is asked again" {
   looked_up = look_up([Reply { status: 429 }, Reply { status: 503 }, Reply {}], "a")
   expect looked_up.answer == "Dawn" and looked_up.requests.size == 3
+}
+
+test "a request is tried five times, whichever way the server is in passing trouble" {
+  trouble = each(
+    Reply { status: 429 },
+    Reply { status: 502 },
+    Reply { status: 503 },
+    Reply { status: 504 },
+    Reply { delivery: :hang_up },
+    Reply { delivery: :stay_silent },
+  )
+  recovered = look_up(List.filled(4, trouble) + [Reply {}], "a")
+  expect recovered.answer == "Dawn" and recovered.requests.size == 5
+
+  failed = look_up([trouble], "a")
+  expect failed.answer.starts_with(`can't fetch song "a": `) and failed.requests.size == 5
+  expect failed.requests[4].at_ms < 60_000
+}
+
+test "a connection that's lost after a good reply is tried again under the limit" {
+  replies =
+    List.filled_by(20, at => Reply { delivery: if at % 2 == 0 { :answer } else { :hang_up } })
+  times = look_up(replies, "a b c d e f g h").requests.map(request => request.at_ms)
+  expect times.size == 15
+  for at in 3..times.size { expect times[at] - times[at - 3] >= 1_000 }
 }
 
 test "a server in trouble is a failure, and not a reason to skip the song" {

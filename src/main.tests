@@ -150,6 +150,16 @@ test "if the server fails partway, the old log stays" {
   })
 }
 
+test "a message can't pass on the server's control characters" {
+  with_station("aFF", "bSM", () => {
+    body = `{"artist": "a", "sound_code": "\u001b[2J\n"}`
+    set_peer_behavior("library", Behavior { path: "/songs/aFF", response: :status(200), body })
+    result = run_command(command)
+    expect result.exit_code == 1 and result.stderr.contains("[2J")
+    expect result.stderr.lines().size == 1 and not result.stderr.contains("\u{1b}")
+  })
+}
+
 test "a flaky server gives the right log or none" {
   with_station("aFF+bSM", "cFF", () => {
     set_peer("library", :flaky(30))

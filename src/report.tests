@@ -39,6 +39,20 @@ test "the summary lists each empty slot with its rules" {
   ]
 }
 
+test "a slot that all three rules blocked names them all" {
+  var filled = Filled(rules_of(tempo: 1, voice: 1, separation: 1))
+  expect filled.try_add(song_of("Afm"))
+  filled.leave_empty(["Afm", "Asm", "Asi"].map(id => song_of(id)))
+  expect reason_for(filled.gaps[0])
+    == "blocked by artist separation (3 of 3 songs) and voice run (2 of 3 songs) and tempo run (1 of 3 songs)"
+}
+
+test "a category can't add a line to the summary, or send the terminal a command" {
+  slot = Slot { ..monday_slots(1)[0], category: "gold\n\u{1b}[2J" }
+  text = summary([slot], [Gap { at: 0, usable_songs: 0, ruled_out: [] }])
+  expect text.lines().size == 2 and not text.contains("\u{1b}")
+}
+
 test "large counts are all written with commas" {
   slots = List.filled(2000, monday_slots(1)[0])
   expect summary(slots, [Gap { at: 0, usable_songs: 1200, ruled_out: [(:tempo_run, 1200)] }])
