@@ -1,6 +1,7 @@
 #!/usr/bin/env python3
 # Fills whole weeks with the built program, over a real socket, and checks each log from its start.
 import csv
+import datetime
 import itertools
 import json
 import os
@@ -14,6 +15,17 @@ sys.path.insert(0, str(example))
 import library
 
 server = library.serve(int(os.environ["PORT"]), {})
+week = datetime.date(2027, 1, 11)
+
+
+def run_program(stdout):
+    return subprocess.run(
+        [os.environ["PROGRAM"], "station.json", "--week", week.isoformat(), "--out", "log.csv"],
+        env={**os.environ, "LIBRARY_URL": f"http://127.0.0.1:{server.server_port}"},
+        stdout=stdout,
+        stderr=subprocess.PIPE,
+        text=True,
+    )
 
 
 def fill(name, songs, **changes):
@@ -24,22 +36,32 @@ def fill(name, songs, **changes):
     server.songs, server.paths = songs, []
 
     started = time.monotonic()
-    run = subprocess.run(
-        [os.environ["PROGRAM"], "station.json", "--week", "2027-01-11", "--out", "log.csv"],
-        env={**os.environ, "LIBRARY_URL": f"http://127.0.0.1:{server.server_port}"},
-        capture_output=True,
-        text=True,
-    )
+    run = run_program(stdout=subprocess.PIPE)
     print(f"{name}: {run.stdout.splitlines()[-1:]} in {time.monotonic() - started:.1f} s")
     assert run.stderr == "", run.stderr
     assert len(server.paths) == len(set(server.paths)), "something was fetched twice"
 
     with open("log.csv", encoding="utf-8-sig", newline="") as file:
         rows = list(csv.DictReader(file))
+    check_slots(rows, station["clocks"])
     check_songs(rows, songs, station["sound_codes"])
     check_rules(rows, station["rules"])
     check_report(rows, run)
     return rows
+
+
+def check_slots(rows, clocks):
+    """The rules are checked down the rows, which only means something if those are in on-air order."""
+    expected = []
+    for offset, hour in itertools.product(range(7), range(24)):
+        date = week + datetime.timedelta(days=offset)
+        day = date.strftime("%a").lower()
+        for clock in clocks:
+            if day in clock.get("days", [day]) and hour in clock.get("hours", [hour]):
+                for slot in clock["slots"]:
+                    expected.append((str(date), day, f"{hour:02}:{slot['minute']:02}", slot["category"]))
+                break
+    assert [(row["date"], row["day"], row["time"], row["category"]) for row in rows] == expected
 
 
 def check_songs(rows, songs, sound_codes):
@@ -88,6 +110,15 @@ songs = library.make_songs({"hits": 20, "gold": 150}, artist_count=40)
 rows = fill("the example", songs)
 assert len(rows) == 153 * 6 + 15 * 4 and count_empty(rows) == 0
 assert {row["song_id"] for row in rows} == set(songs), "a song never got its turn"
+
+# With nobody to read the summary, the same log is still saved, and the exit code says so.
+saved = pathlib.Path("log.csv").read_bytes()
+os.remove("log.csv")
+reader, writer = os.pipe()
+os.close(reader)
+run = run_program(stdout=writer)
+assert run.returncode == 4 and "the log was saved, but" in run.stderr, run
+assert pathlib.Path("log.csv").read_bytes() == saved
 
 tight = {"clocks": clocks_of(["hits", "gold", "gold"] * 4), "rules": rules_of(separation=24)}
 assert count_empty(fill("tight rules, not going back", songs, **tight, max_steps_back=0)) > 0
