@@ -2,6 +2,7 @@
 // the rules know nothing of hours or days.
 import json { Json }
 import ./songs { Song }
+import ./sound_codes { Codebook, Sound }
 
 pub type RunLimit = Int where it >= 1
 pub type Separation = Int where it >= 0
@@ -107,6 +108,47 @@ fn ends_with_run(slots: [Frozen<Song>?], aspect: Aspect, song: Song, length: Run
   }
 
   true
+}
+
+// ## What a listener must never hear
+//
+// These go by the names and codes that are printed in the log, and not by what the checks compare.
+
+pub proof fn no_artist_comes_back_too_soon(log: ProgramLog, at: Int, later: Int) {
+  require 0 <= at < later < log.slots.size and later <= at + log.rules.artist_separation
+  claim if log.slots[at] is some(song) and log.slots[later] is some(other) {
+    song.artist != other.artist
+  }
+}
+
+pub proof fn no_sound_goes_on_too_long(
+  log: ProgramLog,
+  codes: Codebook,
+  start: Int,
+  end: Int,
+  name: Text,
+) {
+  require 0 <= start <= end <= log.slots.size
+  require every slot in log.slots {
+    if slot is some(song) { song.is_coded_by(codes) }
+  }
+
+  claim if every at in start..end {
+    defined_sound(log.slots[at], codes) is some(sound) and sound.tempo == name
+  } {
+    end - start <= log.rules.max_tempo_run
+  }
+
+  claim if every at in start..end {
+    defined_sound(log.slots[at], codes) is some(sound) and sound.voice == name
+  } {
+    end - start <= log.rules.max_voice_run
+  }
+}
+
+spec fn defined_sound(slot: Frozen<Song>?, codes: Codebook) -> Sound? {
+  song = try slot
+  codes.sounds.get(song.sound_code)
 }
 
 // ## The rules, as the claims state them
