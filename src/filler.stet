@@ -68,12 +68,7 @@ pub fn fill<C: Catalog + Owned>(job: Job, edit catalog: C) -> Filled {
   claim never uses Filled.remove_last except [Filler.step_back]
 
   var filler = Filler(job)
-  while filler.next_slot() < job.slots.size {
-    invariant identical(filler.job, job) and Filler.extend_log.calls.size == filler.next_slot()
-    invariant filler.is_sound(catalog) and catalog.follows(old catalog)
-
-    filler.extend_log(edit catalog)
-  }
+  while filler.next_slot() < job.slots.size { filler.extend_log(edit catalog) }
 
   filler.filled
 }
@@ -211,7 +206,8 @@ fn Filler.unblock<C: Catalog>(edit self, edit catalog: C) -> Bool {
   var steps = 0
   while @next_slot() <= blocked {
     invariant Filler.step_back.calls.size == steps and steps <= max_steps
-    invariant @is_sound(catalog) and catalog.follows(old catalog)
+
+    // Each step back pays for one dead end, and for one slot that's filled again.
     invariant Filler.advance.calls.size <= 2 * steps + @next_slot() - blocked
 
     if @advance(edit catalog) { continue }
@@ -220,7 +216,6 @@ fn Filler.unblock<C: Catalog>(edit self, edit catalog: C) -> Bool {
     culprit = suspects.keys().max() else return false
     spec dead_end = @next_slot()
     while @next_slot() > culprit {
-      invariant culprit <= @next_slot() <= dead_end
       invariant Filler.advance.calls.size
         <= 2 * steps + @next_slot() - blocked + if @next_slot() == dead_end { 1 } else { 0 }
       invariant Filler.step_back.calls.size == steps and steps <= max_steps
@@ -248,9 +243,6 @@ fn Filler.suspects<C: Catalog>(self, edit catalog: C) -> Set<Int> {
 
   var suspects = copy @attempts[@next_slot()].suspects
   for id in @rotations[@job.slots[@next_slot()]].ids {
-    invariant catalog.follows(old catalog)
-    invariant every suspect in suspects { suspect < @next_slot() }
-
     song = catalog.look_up(id.value) else continue
     suspects.extend(@filled.log.slots_against(song.value))
   }

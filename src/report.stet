@@ -18,9 +18,7 @@ pub fn log_csv(slots: [Slot], filled: Filled) -> Text {
   // Titles come from another server, so a spreadsheet mustn't run them as formulas.
   var writer = csv.Writer.for_people(',')
   for at, row in rows {
-    invariant writer.escapes_formulas()
-      and writer.separator_byte() == ','
-      and writer.is_between_rows()
+    // What's been written so far reads back as the rows so far.
     invariant csv.is_written_table(writer.pending_text(), rows[..at], ',', for_people: true)
 
     spec before = writer
