@@ -47,15 +47,21 @@ Apart from waiting on the request limit, a week that can be filled takes about a
 
 ## What's proved, and what's tested
 
-Proved:
-- The log that's worked out has one entry for each slot of the week, and never breaks the station's tempo run, voice run or artist separation rule.
-- Checking a song against the latest slots gives the same answer as counting from the start of the log.
-- Going back from a blocked slot never takes more steps than the limit that it's given.
-- Reading a sound code accepts exactly the defined codes, and gives each one's tempo and voice type.
-- Saving only starts after the whole week has been worked out.
+The proofs run from the settings in the station file and the server's replies to the text that's saved. They're about runs that finish: they don't show that the program can't crash.
 
-Only tested:
-- Reading the station file and applying its limit on going back, laying out the week's slots, telling when two names are one artist, and writing the log as CSV.
-- That each song comes from its slot's category, and that a slot is only empty if no song fits, and is listed with the right rules. These are compared with a plain model.
-- That going back finds a full log whenever one exists, given enough steps.
-- The calls to the server, including its request limit and retries, and that a failed run leaves the old log or a whole new one.
+| Proved | Where the proof stops. This part is only tested |
+|-|-|
+| The saved log has one row for each slot that the clocks mark in the week that was asked for, in on-air order. It's CSV that reads back as the log that was worked out, and it's only saved after that's done | The heading, and how a time is written |
+| The log never breaks the station's tempo run, voice run or artist separation rule, across hours and days | Which spellings of a name count as one artist. Only two that are identical are proved to be one |
+| Checking a song against the latest slots gives the same answer as counting from the start of the log | |
+| Reading a sound code accepts exactly the defined codes. Each song has the artist and the code that the server sent, and the tempo and voice type that the station defined for that code | That a request names the right song |
+| Each song is one that the server listed for its slot's category | That a request names the right category, and that the longest-rested song goes first |
+| A slot is only empty if each song of its category was skipped, or would break a rule after the slots that are before it in the saved log | |
+| The slots that are listed as empty are exactly the empty ones. Each has every rule that blocked one of its songs, and no other | The wording of the reason and of the summary's lines, the order of the rules, and that no song is counted twice |
+| Going back from a blocked slot takes no more steps than the station's limit, and can't loop without taking any. A slot is only given up when the limit is used up, or the search finds no earlier slot to blame | That it blames the right slots, and so finds a full log whenever one exists, given enough steps. Small weeks are compared with trying every log |
+| A song is only skipped if the server said that it's missing, or sent it with no artist or no defined code. So no slot is empty because a request failed in another way | The retries, and that a song is fetched only once while it's remembered |
+| Every request goes through one client, which is given the station's request limit | That the client keeps to it, counting retries |
+| The rules, limits, codes and clocks that are used are the ones in the station file | That a mistake in the file is refused, and the message for it |
+| Saving the log at `--out` is the only change to any file | That a failed or killed run leaves the old log or a whole new one, and the exit codes |
+
+A few assumptions are checked as the program runs, and it stops without saving if one is false. One is that the search's positions in its lists are in range.
