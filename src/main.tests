@@ -150,6 +150,14 @@ test "if the server fails partway, the old log stays" {
   })
 }
 
+test "a proxy that answers 404 for every song doesn't replace the old log" {
+  with_station("aFF", "bSM", () => {
+    set_peer_behavior("library", Behavior { path: "/songs/", response: :status(404) })
+    expect run_command(command).exit_code == 3
+    expect read_file("log.csv") == old_log
+  })
+}
+
 test "a message can't pass on the server's control characters" {
   with_station("aFF", "bSM", () => {
     body = `{"artist": "a", "sound_code": "\u001b[2J\n"}`
