@@ -6,14 +6,24 @@ import server/scenarios {
 
 with scenarios
 
+// The requests from number `start` up to `end` get this reply, whatever they ask for.
+data Outage { start: Int, end: Int, status: Int, body: Text }
+
 // A category's name is its songs' ids with a + between them. An id is the song's artist, which is
-// one letter, and then its sound code.
-shared type FakeLibrary { requests: List<Moment> = [] }
+// one letter, and then its sound code. The song "gone" is listed, but isn't there.
+shared type FakeLibrary { requests: List<Moment> = [], outage: Outage? = none }
+
+fn FakeLibrary.plan_outage(edit self, outage: Outage) { @outage = outage }
 
 FakeLibrary is Peers {
   fn respond(edit self, request: PeerRequest) -> FakeResponse {
     @requests.push(request.at)
+    if @outage is some(outage) and outage.start <= @requests.size - 1 < outage.end {
+      return FakeResponse { status: outage.status, body: outage.body }
+    }
+
     match request.route {
+      ["GET", "songs", "gone"] => FakeResponse { status: 404 }
       ["GET", "songs"] => {
         ids = request.query["category"].split('+').map(id => "\"{id}\"")
         FakeResponse { body: "\{\"songs\": [{ids.join(", ")}]}" }
@@ -155,6 +165,29 @@ test "a proxy that answers 404 for every song doesn't replace the old log" {
     set_peer_behavior("library", Behavior { path: "/songs/", response: :status(404) })
     expect run_command(command).exit_code == 3
     expect read_file("log.csv") == old_log
+  })
+}
+
+test "no outage changes the log, whenever it comes and whatever it answers" {
+  (status, body) = each(
+    (404, "404 page not found"),
+    (410, ""),
+    (403, ""),
+    (503, ""),
+    (200, "<html>"),
+    (200, "\{}"),
+    (200, `{"title": "Service Unavailable", "status": 503}`),
+  )
+  (start, length) = (each(0..10), each(1, 2, 3, 4, 99))
+  with_station("gone+aFF+bSM", "cFF", () => {
+    Peers.plan_outage(Outage { start, end: start + length, status, body })
+    exit_code = run_command(command).exit_code
+    if exit_code == 0 {
+      expect saved_rows().map(row => row.replace("gone+", "")) == changed_monday
+    } else {
+      expect exit_code == 3 and read_file("log.csv") == old_log
+      expect Peers.requests.size > start  // It only stops for an outage that it met.
+    }
   })
 }
 
