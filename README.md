@@ -41,7 +41,9 @@ That saves the seven days from `--week` as CSV, with a row for each slot, and pr
 | `GET /songs?category=gold` | `{"songs": ["g1", "g2"]}` |
 | `GET /songs/g1` | `{"title": "Dawn", "artist": "The Owls", "sound_code": "FF"}` |
 
-A song is fetched when its turn first comes, and remembered for the rest of the run. One that gets a 404, has no artist, or has no code that the station defined is skipped, with a line on standard error.
+A song is fetched when its turn first comes, and remembered for the rest of the run. One that gets a 404 or a 410, has no artist, or has no code that the station defined is skipped, with a line on standard error.
+
+A proxy's error can look like a song that's missing or has no artist. So if there were any of those, the run ends by asking again for a song that the server did send, and then for each of them. If the server sent none, or any answer has changed, it counts as having failed.
 
 Apart from waiting on the request limit, a week that can be filled takes about a second. Rules that the library can't meet are slower, since every blocked slot may use the whole limit: a week of 10,080 slots, with a third of them blocked, took three and a half minutes at 200 steps.
 
@@ -59,7 +61,7 @@ The proofs run from the settings in the station file and the server's replies to
 | A slot is only empty if each song of its category was skipped, or would break a rule after the slots that are before it in the saved log | |
 | The slots that are listed as empty are exactly the empty ones. Each has every rule that blocked one of its songs, and no other | The wording of the reason and of the summary's lines, the order of the rules, and that no song is counted twice |
 | Going back from a blocked slot takes no more steps than the station's limit, and can't loop without taking any. A slot is only given up when the limit is used up, or the search finds no earlier slot to blame | That it blames the right slots, and so finds a full log whenever one exists, given enough steps. Small weeks are compared with trying every log |
-| A song is only skipped if the server said that it's missing, or sent it with no artist or no defined code. So no slot is empty because a request failed in another way | The retries, and that a song is fetched only once while it's remembered |
+| A song is only skipped if the reply said that it's missing, or had no artist or no defined code. One that was missing or had no artist is asked for again before the log is saved, and is still unusable | That this tells an outage from a song that's gone. The retries, and that a song isn't otherwise fetched again while it's remembered |
 | Every request goes through one client, which is given the station's request limit | That the client keeps to it, counting retries |
 | The rules, limits, codes and clocks that are used are the ones in the station file | That a mistake in the file is refused, and the message for it |
 | Saving the log at `--out` is the only change to any file | That a failed or killed run leaves the old log or a whole new one, and the exit codes |

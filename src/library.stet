@@ -91,8 +91,67 @@ pub fn Library.song(edit self, id: Str) -> Frozen<Song>? {
   song
 }
 
-// Only a 404 means that the song is gone. Skipping songs while the server is in trouble would give
-// a log that blames the rules for its empty slots.
+// A proxy whose server is down may answer 404, or with an object that has a title and no artist.
+// Only a reply that names an artist is surely the library's own.
+fn SkipReason.could_be_an_outage(self) -> Bool {
+  match self {
+    :not_found | :no_artist => true
+    :no_sound_code | :undefined_sound_code(_) => false
+  }
+}
+
+// Fails if a song may have been skipped because the server was down. It first sees that the server
+// is up, and then asks for each doubtful song again, so no single outage can pass both checks.
+pub fn Library.confirm_skips(self) {
+  // Each song that was missing or had no artist was asked for again, and is still unusable.
+  claim if succeeds {
+    every id, reason in @skipped {
+      if reason is :not_found | :no_artist { Library.names_artist(_, id) returned false }
+    }
+  }
+
+  // It only goes on to those once the server has sent a song.
+  claim before Library.names_artist(_, _) {
+    Library.names_artist.calls.size == 0 or Library.names_artist returned true
+  }
+
+  if not @skipped.any((_, reason) => reason.could_be_an_outage()) { return }
+
+  is_up = @known_song() is some(known) and @names_artist(known)
+  if not is_up {
+    fail LibraryFailure { message: "the library server lists songs, but isn't sending them" }
+  }
+
+  for id, reason in @skipped {
+    if reason.could_be_an_outage() and @names_artist(id) {
+      fail LibraryFailure {
+        message: "the library server didn't send song \"{id}\" at first, so it may have been down",
+      }
+    }
+  }
+}
+
+// Returns the id of a song that the server has sent with its artist.
+fn Library.known_song(self) -> Text? {
+  if @seen.entries.first() is some(entry) { return entry.key }
+  for id, reason in @skipped {
+    if not reason.could_be_an_outage() { return id }
+  }
+
+  none
+}
+
+// Asks the server again, whatever is remembered.
+fn Library.names_artist(self, id: Str) -> Bool {
+  claim if succeeds { Library.fetch_song(_, id) called }
+  claim if succeeds and not result { Library.fetch_song(_, id) failed SkipReason }
+
+  _ = @fetch_song(id) catch SkipReason(reason) { return not reason.could_be_an_outage() }
+  true
+}
+
+// Only a 404 or a 410 says that the song is gone. Skipping songs while the server is in trouble
+// would give a log that blames the rules for its empty slots.
 fn Library.fetch_song(self, id: Str) -> Song {
   claim before web.Client.get_json(client, _) { client.max_rate == @api.max_rate }
   claim if succeeds { result.id == id and result.is_coded_by(@codebook) }

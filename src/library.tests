@@ -103,6 +103,7 @@ test "a song is fetched again only after it has been pushed out of memory" {
 test "a song that can't be used is skipped, and only asked for once" {
   (reply, reason) = each(
     (Reply { status: 404 }, SkipReason.not_found),
+    (Reply { status: 410 }, SkipReason.not_found),
     (Reply { body: `{"sound_code": "FF"}` }, SkipReason.no_artist),
     (Reply { body: `{"artist": " ", "sound_code": "FF"}` }, SkipReason.no_artist),
     (Reply { body: `{"artist": "Bo", "sound_code": null}` }, SkipReason.no_sound_code),
@@ -110,6 +111,37 @@ test "a song that can't be used is skipped, and only asked for once" {
   )
   looked_up = look_up([reply, Reply {}], "a b a")
   expect looked_up.answer == "- Dawn - a: {reason}" and looked_up.requests.size == 2
+}
+
+// Looks up a and b, and then confirms the skips.
+fn confirm(replies: [Reply]) -> Exchange {
+  exchange(replies, library => {
+    for id in ["a", "b"] { _ = library.song(id) }
+    library.confirm_skips()
+    "confirmed"
+  })
+}
+
+const missing = Reply { status: 404 }
+const uncoded = Reply { body: `{"artist": "Bo"}` }
+
+test "a missing song is asked for again, after a song that the server has" {
+  (doubtful, known) = (each(missing, Reply { body: `{"title": "Dawn"}` }), each(Reply {}, uncoded))
+  confirmed = confirm([doubtful, known, known, doubtful])
+  expect confirmed.answer == "confirmed"
+  expect confirmed.paths() == ["/songs/a", "/songs/b", "/songs/b", "/songs/a"]
+}
+
+test "a song that's skipped for its sound code isn't asked for again" {
+  confirmed = confirm([each(uncoded, Reply { body: `{"artist": "Bo", "sound_code": "?"}` })])
+  expect confirmed.answer == "confirmed" and confirmed.requests.size == 2
+}
+
+test "a skip isn't believed if the server sends no song, or then sends that one" {
+  expect confirm([each(missing, Reply {}), missing]).answer
+    == "the library server lists songs, but isn't sending them"
+  expect confirm([missing, Reply {}]).answer
+    == `the library server didn't send song "a" at first, so it may have been down`
 }
 
 test "a busy server is asked again" {

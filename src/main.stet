@@ -79,6 +79,11 @@ fn fill_week(setup: Station, slots: [Slot], edit songs: Library) -> Filled {
   claim filler.fill.calls.size <= 1
   claim before filler.fill<Library>(job, _) { job.max_steps_back == setup.max_steps_back }
 
+  // Each song that was skipped has been checked for an outage.
+  claim if succeeds {
+    any Library.confirm_skips(checked) returned _ { identical(checked.skipped, songs.skipped) }
+  }
+
   var song_ids = Map<Category, List<Text>>()
   for at, slot in slots {
     invariant every done in slots[..at] { song_ids.has(done.category) }
@@ -94,7 +99,9 @@ fn fill_week(setup: Station, slots: [Slot], edit songs: Library) -> Filled {
     song_ids,
   }
 
-  filler.fill(job, edit songs)
+  filled = filler.fill(job, edit songs)
+  songs.confirm_skips()
+  filled
 }
 
 // Returns true if every slot was filled.
