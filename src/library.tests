@@ -106,6 +106,7 @@ test "a song that can't be used is skipped, and only asked for once" {
     (Reply { status: 410 }, SkipReason.not_found),
     (Reply { body: `{"sound_code": "FF"}` }, SkipReason.no_artist),
     (Reply { body: `{"artist": " ", "sound_code": "FF"}` }, SkipReason.no_artist),
+    (Reply { body: `{"artist": "\u200b", "sound_code": "FF"}` }, SkipReason.no_artist),
     (Reply { body: `{"artist": "Bo", "sound_code": null}` }, SkipReason.no_sound_code),
     (Reply { body: `{"artist": "Bo", "sound_code": "ff"}` }, SkipReason.undefined_sound_code("ff")),
   )

@@ -41,5 +41,7 @@ test artist_key {
   "The\u{a0}Owls"    => "the owls"
   "The \u{3000}Owls" => "the owls"
   "Beyonce\u{301}"   => "beyonc\u{e9}"
+  "Adele\u{200b}"    => "adele"
+  "Guns N’ Roses"    => "guns n' roses"
   "Beyonce"          => "beyonce"
 }
