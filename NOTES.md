@@ -20,7 +20,7 @@
 - If going back doesn't fill a slot, the earlier choices stay as they were. It stops before the limit if no change could help. A later slot's going back may still free the slot, which is then filled.
 - An empty slot names every rule that blocked any of its songs, starting with the one that blocked most.
 - Each category has its own rotation, which starts in the server's order. So the same inputs give the same log, and only artist separation keeps a song that's in two categories from repeating soon.
-- Artists' names are compared without regard to case, or to the kind and number of spaces around their words. Otherwise they have to match, so "ZZTop" isn't "ZZ Top", and "A feat. B" is neither A nor B.
+- Artists' names are compared without regard to case, wide or narrow letters, characters that can't be seen, the style of quotes and dashes, or the kind and number of spaces around their words. Otherwise they have to match, so "ZZTop" isn't "ZZ Top", and "A feat. B" is neither A nor B.
 - Sound codes have to match exactly, in case and spacing. A song with no title is still played.
 - Every day has 24 hours by the wall clock, even when the clocks change.
 - The station file is refused if it has an unknown field, a code that's defined twice, or a clock that gets no hour.

@@ -2,10 +2,9 @@
 import json { Json }
 import lru
 import rate_limit
-import unicode
 import web
 import ./catalog { Catalog }
-import ./songs { Song }
+import ./songs { Song, artist_key }
 import ./sound_codes { Codebook }
 
 // A song that has been forgotten is fetched again, so this only bounds the memory that's used.
@@ -181,7 +180,7 @@ fn Library.fetch_song(self, id: Str) -> Song {
   }
 
   artist = metadata.artist else fail SkipReason.no_artist
-  if unicode.trim(artist).is_empty() { fail SkipReason.no_artist }
+  if artist_key(artist).is_empty() { fail SkipReason.no_artist }
 
   code = metadata.sound_code else fail SkipReason.no_sound_code
   song = Song(id, title: metadata.title else "", artist, sound_code: code, @codebook)
@@ -190,7 +189,7 @@ fn Library.fetch_song(self, id: Str) -> Song {
 
 // The reply is about a song, but doesn't name its artist or give it one of the station's codes.
 spec fn is_unusable(sent: Metadata, codebook: Codebook) -> Bool {
-  has_artist = sent.artist is some(artist) and not unicode.trim(artist).is_empty()
+  has_artist = sent.artist is some(artist) and not artist_key(artist).is_empty()
   has_code = sent.sound_code is some(code) and codebook.sounds.has(code)
   (sent.title is not none or sent.artist is not none or sent.sound_code is not none)
     and not (has_artist and has_code)

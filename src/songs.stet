@@ -32,8 +32,29 @@ pub spec fn Song.is_coded_by(self, codebook: Codebook) -> Bool {
   codebook.sounds.get(@sound_code) == @sound
 }
 
-// People type these names, so case and spacing mustn't turn one artist into two.
-fn artist_key(artist: Str) -> Text { unicode.words(unicode.name_key(artist)).join(" ") }
+// People type and paste these names, so two that read the same mustn't be two artists. The key is
+// empty if there's nothing to read.
+pub fn artist_key(artist: Str) -> Text {
+  var plain = ""
+  for c in artist.chars {
+    if not is_unseen(c) { plain.push_char(plain_punctuation(c)) }
+  }
+
+  unicode.words(unicode.name_key(unicode.nfkc(plain))).join(" ")
+}
+
+fn is_unseen(c: Char) -> Bool {
+  unicode.is_default_ignorable(c) or unicode.category(c) is :control and not c.is_space()
+}
+
+fn plain_punctuation(c: Char) -> Char {
+  match c {
+    '‘' | '’' | 'ʼ' | '´' | '`' => '\''
+    '“' | '”' | '„' => '"'
+    '−' => '-'  // the minus sign
+    else => if unicode.category(c) is :dash_punctuation { '-' } else { c }
+  }
+}
 
 test artist_key {
   "The Owls"         => "the owls"
