@@ -9,12 +9,21 @@ with fake_net, Http = client.new_pool(quiet: true)
 const fast_female = Sound { tempo: "fast", voice: "female" }
 const good_song = `{"title": "Dawn", "artist": "The Owls", "sound_code": "FF", "year": 1999}`
 
-type Delivery = answer | hang_up | stay_silent
+type Delivery = answer | ask_for_wait(Duration) | hang_up | stay_silent
 data Reply { status: Int = 200, body: Text = good_song, delivery: Delivery = :answer }
 data Request { path: Text, at_ms: Int }
 data Exchange { answer: Text, requests: List<Request> }
 
 fn Exchange.paths(self) -> List<Text> { @requests.map(request => request.path) }
+
+fn wait_steps(status: Int, wait: Duration) -> List<test_peers.Step> {
+  headers = "retry-after: {wait.seconds()}\r\ncontent-length: 0\r\nconnection: close"
+  response = "HTTP/1.1 {status} Busy\r\n{headers}\r\n\r\n"
+  [
+    test_peers.Step { after_ms: 5, action: :send(response.into_bytes()) },
+    test_peers.Step { action: :close },
+  ]
+}
 
 // Runs `ask` against a server that gives these replies in order, and then repeats the last. The
 // client may make three requests a second, and remembers two songs.
@@ -26,7 +35,7 @@ fn exchange(
   codebook = Codebook(["fast"], ["female"], Map.of_pairs([("FF", fast_female)]))
   var requests = List<Request>()
   outcome = with_peers(
-    1h,
+    1000h,
     [test_peers.Server { port: 80 }],
     [],
     (event, received) => {
@@ -35,6 +44,7 @@ fn exchange(
       requests.push(Request { path: message.words().list()[1], at_ms: event.at_ms })
       match reply.delivery {
         :answer => test_peers.response_steps(5, reply.status, reply.body)
+        :ask_for_wait(wait) => wait_steps(reply.status, wait)
         :hang_up => [test_peers.Step { after_ms: 5, action: :close }]
         :stay_silent => []
       }
@@ -165,6 +175,18 @@ test "a request is tried five times, whichever way the server is in passing trou
   failed = look_up([trouble], "a")
   expect failed.answer.starts_with(`can't fetch song "a": `) and failed.requests.size == 5
   expect failed.requests[4].at_ms < 60_000
+}
+
+test "a server that asks for a two-minute wait is asked again after it" {
+  looked_up = look_up([Reply { status: 429, delivery: :ask_for_wait(2m) }, Reply {}], "a")
+  expect looked_up.answer == "Dawn" and looked_up.requests[1].at_ms >= 120_000
+}
+
+// The client's budget of retries runs out after half a minute of failed first tries. That takes the
+// real clock's jitter, so here the client is just told so.
+test "a server that has often needed a second try still gets one" {
+  for _ in 0..2 { Http.count_try.answer_next(false) }
+  expect look_up([Reply { status: 503 }, Reply {}], "a").answer == "Dawn"
 }
 
 test "a connection that's lost after a good reply is tried again under the limit" {
