@@ -189,6 +189,47 @@ test "a server that has often needed a second try still gets one" {
   expect look_up([Reply { status: 503 }, Reply {}], "a").answer == "Dawn"
 }
 
+type Trouble = busy(Busy, wait_seconds: u16?) | hang_up | stay_silent
+
+table Busy        | status: Int {
+  too_many        | 429
+  bad_gateway     | 502
+  unavailable     | 503
+  gateway_timeout | 504
+}
+
+type FailedTries = List<Trouble> where it.size <= 4
+type TroubledSongs = List<FailedTries> where it.size <= 8
+
+fn Trouble.reply(self) -> Reply {
+  match self {
+    :busy(busy, none) => Reply { status: busy.status }
+    :busy(busy, some(seconds)) => Reply {
+      status: busy.status,
+      delivery: :ask_for_wait(Duration.from_seconds(seconds)),
+    }
+    :hang_up => Reply { delivery: :hang_up }
+    :stay_silent => Reply { delivery: :stay_silent }
+  }
+}
+
+test "any mix of trouble is waited out, if each song comes by its fifth try" (
+  troubles: TroubledSongs,
+) {
+  replies = troubles.flat_map(tries => tries.map(trouble => trouble.reply()) + [Reply {}])
+  looked_up = look_up(replies, List.filled_by(troubles.size, at => "{at}").join(" "))
+  expect looked_up.answer == "Dawn ".repeat(troubles.size).trim()
+
+  times = looked_up.requests.map(request => request.at_ms)
+  expect times.size == replies.size
+  for at in 3..times.size { expect times[at] - times[at - 3] >= 1_000 }
+  for at, reply in replies {
+    if reply is Reply { status: 429 | 503, delivery: :ask_for_wait(wait), .. } {
+      expect times[at + 1] - times[at] >= wait.ms()
+    }
+  }
+}
+
 test "a connection that's lost after a good reply is tried again under the limit" {
   replies =
     List.filled_by(20, at => Reply { delivery: if at % 2 == 0 { :answer } else { :hang_up } })
