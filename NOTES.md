@@ -26,6 +26,6 @@
 - The station file is refused if it has an unknown field, a code that's defined twice, or a clock that gets no hour.
 - A category that the server answers with 404 stops the run, since it's probably misspelled. One with no songs just leaves its slots empty.
 - A song's reply that isn't JSON, or has none of the three fields, counts as the server failing, and stops the run.
-- A request is tried up to five times after a 429, 502, 503, 504, a timeout or a lost connection. Retries count toward the request limit, and each run counts only its own requests.
+- A request is tried up to five times after a 429, 502, 503, 504, a timeout or a lost connection. If the server asks for a wait first, the run waits, for as much as a day. Retries count toward the request limit, and each run counts only its own requests.
 - Up to 100,000 songs are remembered, and none from one run to the next. One that's forgotten is fetched again, and then counts as the server has it at that time.
 - The log replaces any file at `--out`, except the station file. It's written for a spreadsheet, so it starts with a byte-order mark, and a cell that could run as a formula gets a ' before it.

@@ -39,7 +39,16 @@ pub fn Library.new(
   claim result.api.max_rate == request_limit
 
   // Every request only reads, so it's safe to send again. `max_rate` counts the retries too.
-  retry = web.Retry { max_attempts: 5, first_delay: 1s, max_delay: 8s }
+  // Giving up loses the whole run, so only the number of tries ends them. By default the client
+  // would also give up on a long Retry-After, or on a server that often needs a second try.
+  retry = web.Retry {
+    max_attempts: 5,
+    first_delay: 1s,
+    max_delay: 8s,
+    time_limit: forever,
+    budget: false,
+  }
+
   Library {
     api: web.Client { site, retry, max_rate: request_limit },
     codebook,

@@ -183,10 +183,10 @@ test "a server that asks for a two-minute wait is asked again after it" {
 }
 
 // The client's budget of retries runs out after half a minute of failed first tries. That takes the
-// real clock's jitter, so here the client is just told so.
+// real clock's jitter, so this checks that the budget isn't asked at all.
 test "a server that has often needed a second try still gets one" {
-  for _ in 0..2 { Http.count_try.answer_next(false) }
   expect look_up([Reply { status: 503 }, Reply {}], "a").answer == "Dawn"
+  expect Http.count_try never called
 }
 
 type Trouble = busy(Busy, wait_seconds: u16?) | hang_up | stay_silent
