@@ -108,6 +108,15 @@ test "going back finds the one slot that can change, however many had a part" {
   expect fill_sample(job_of(rules_of(separation: 8), slots)).ids() == expected
 }
 
+test "one step gets past any number of songs that would block the slot in the same way" {
+  (rules, songs) = each(
+    (rules_of(tempo: 1), "Afm Bfi Cfm Dsi"),
+    (rules_of(voice: 1), "Afm Bsm Cfm Dsi"),
+    (rules_of(separation: 1), "Efm Esm Efi Dsi"),
+  )
+  expect fill_sample(job_of(rules, [songs, "Efm"], max_steps_back: 1)).summary() == "Dsi Efm"
+}
+
 test "when the limit runs out, the earlier choices and their rotation stand" {
   first = "Afm Bfm Cfm Dsm"
   slots: List<Text> = [first, "Efm", "nothing", first]

@@ -128,6 +128,14 @@ assert count_empty(fill("tight rules, going back", songs, **tight, max_steps_bac
 hopeless = {**tight, "rules": rules_of(separation=60)}
 assert count_empty(fill("hopeless rules", songs, **hopeless, max_steps_back=200)) > 600
 
+# Fast songs are passed over so often that hundreds wait at the front of gold's rotation.
+songs = library.make_songs({"gold": 3000, "dance": 300}, artist_count=1000)
+for at, song in enumerate(songs.values()):
+    if song["category"] == "dance" or at % 2 == 0:
+        song["sound_code"] = ["FF", "FM", "FF"][at % 3]
+mostly_fast = {"clocks": clocks_of(["gold", "gold", "gold", "dance"] * 3), "rules": rules_of(separation=40)}
+assert count_empty(fill("mostly fast songs", songs, **mostly_fast)) == 0
+
 # A song every minute is the most that a week can have.
 songs = library.make_songs({"hits": 500, "gold": 50_000}, artist_count=3000)
 busiest = {"clocks": clocks_of(["hits", "gold", "gold"] * 20), "rules": rules_of(separation=200)}
