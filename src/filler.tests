@@ -223,6 +223,35 @@ test "with no limit, a log is full whenever a full one exists" (seed: u32) {
   }
 }
 
+test "more songs that the rules can't tell from the others never cost a slot" (seed: u32) {
+  var rng = random.new(seed)
+  for _ in 0..20 {
+    // Each rule is off in a third of the jobs.
+    rules = rules_of(
+      tempo: [1, 2, 99][rng.below(3)],
+      voice: [1, 2, 99][rng.below(3)],
+      separation: rng.below(3),
+    )
+    max_steps_back = rng.below(8)
+
+    // Each slot has its own category, so that the rotations don't come into it.
+    categories = List.filled_by(9, at => List.filled_by(3, _ => "{random_id(edit rng)}{at}"))
+    padded = categories.map(ids => ids.flat_map(id => [id, look_alike(id, rules, edit rng)]))
+    plain_job = job_of(rules, categories.map(ids => ids.join(" ")), max_steps_back)
+    padded_job = job_of(rules, padded.map(ids => ids.join(" ")), max_steps_back)
+    expect fill_sample(padded_job).ids() == fill_sample(plain_job).ids()
+  }
+}
+
+// Returns another song, which only differs in what no rule that's on looks at.
+fn look_alike(id: Str, rules: Rules, edit rng: random.Rng) -> Text {
+  other = random_id(edit rng)
+  artist = if rules.artist_separation == 0 { other[..1] } else { id[..1] }
+  tempo = if rules.max_tempo_run == 99 { other[1..2] } else { id[1..2] }
+  voice = if rules.max_voice_run == 99 { other[2..3] } else { id[2..3] }
+  "{artist}{tempo}{voice}{id[3..]}-again"
+}
+
 fn random_id(edit rng: random.Rng) -> Text {
   artist = Artist.all[rng.below(4)]
   SmallSong { artist, is_fast: rng.below(2) == 0, is_male: rng.below(2) == 0 }.id()
