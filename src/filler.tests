@@ -118,13 +118,13 @@ test "one step gets past any number of songs that would block the slot in the sa
 }
 
 test "when the limit runs out, the earlier choices and their rotation stand" {
-  first = "Afm Bfm Cfm Dsm"
+  first = "Afi Bsm Esi Dsi"
   slots: List<Text> = [first, "Efm", "nothing", first]
-  rules = rules_of(tempo: 1)
-  expect fill_sample(job_of(rules, slots, max_steps_back: 3)).summary() == "Dsm Efm - Afm"
+  rules = rules_of(tempo: 1, voice: 1, separation: 1)
+  expect fill_sample(job_of(rules, slots, max_steps_back: 3)).summary() == "Dsi Efm - Afi"
 
   filled = fill_sample(job_of(rules, slots, max_steps_back: 2))
-  expect filled.summary() == "Afm - - Bfm"
+  expect filled.summary() == "Afi - - Bsm"
   expect filled.gaps[0] == Gap { at: 1, usable_songs: 1, ruled_out: [(:tempo_run, 1)] }
 }
 
@@ -140,12 +140,12 @@ test "going back passes over an empty slot, which is still reported" {
 }
 
 test "a slot that was given up is filled if a later change frees it" {
-  slots: List<Text> = ["Afm Bsm", "Cfm Dfm Efm Ffm", "Gfm"]
-  rules = rules_of(tempo: 2, separation: 3)
+  slots: List<Text> = ["Afm Bsi", "Cfm Dsm Gsi", "Gfm"]
+  rules = rules_of(tempo: 2, voice: 2, separation: 3)
   expect fill_sample(job_of(rules, slots, max_steps_back: 3)).summary() == "Afm Cfm -"
 
   filled = fill_sample(job_of(rules, slots + ["Asi"], max_steps_back: 3))
-  expect filled.summary() == "Bsm Cfm Gfm Asi" and filled.gaps == []
+  expect filled.summary() == "Bsi Cfm Gfm Asi" and filled.gaps == []
 }
 
 // ## Generated jobs

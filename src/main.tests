@@ -108,7 +108,7 @@ test "each rule holds across midnight, and is named when it blocks a slot" {
 }
 
 test "it goes back no further than the station's limit" {
-  with_station("aFF+bFF+dSM", "cFF", () => {
+  with_station("aFF+bSF+dSM", "cFF", () => {
     expect run_command(command).exit_code == 1
     expect saved_rows().map(row => copy row.split(',').list()[4]) == ["aFF", ""]
   })
