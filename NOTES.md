@@ -17,6 +17,7 @@
 
 ## Other rules
 - The rules and the reasons for an empty slot look only at the slots before it. A song that staff put in by hand has to be checked against the slots after it too.
+- Going back spends no step on a song that's like one it has tried there in all that was to blame, such as another fast song where the tempo was the trouble.
 - If going back doesn't fill a slot, the earlier choices stay as they were. It stops before the limit if no change could help. A later slot's going back may still free the slot, which is then filled.
 - An empty slot names every rule that blocked any of its songs, starting with the one that blocked most.
 - Each category has its own rotation, which starts in the server's order. So the same inputs give the same log, and only artist separation keeps a song that's in two categories from repeating soon.

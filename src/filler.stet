@@ -3,11 +3,12 @@
 //
 // When no song fits a slot, it goes back by conflict-directed backjumping: straight to the latest
 // slot that had a part in the dead end. Going back one slot at a time would spend the whole limit
-// on songs that have nothing to do with an artist who played ten slots ago.
+// on songs that have nothing to do with an artist who played ten slots ago. For the same
+// reason, it only tries a song there that differs in what was to blame, such as its tempo.
 import ./catalog { Catalog }
 import ./clocks { Category }
 import ./filled { Filled }
-import ./program_log { Rules }
+import ./program_log { Cause, Rule, Rules }
 import ./rotation { Rotation }
 import ./songs { Song }
 import ./sound_codes { Codebook }
@@ -24,7 +25,15 @@ pub data Job {
 // How far the search has got at one slot.
 data Attempt {
   turn: Int = 0,  // the position in the rotation of the slot's song, or of the next one to try
-  suspects: Set<Int> = Set(),  // earlier slots that had a part in the dead ends of the songs tried
+  dead_ends: List<DeadEnd> = [],  // the songs that fit here, and then blocked a later slot
+  suspects: Set<Cause> = Set(),  // what the earlier slots had to do with those
+}
+
+// A song that had a part in blocking a later slot, by these rules.
+data DeadEnd { song: Frozen<Song>, rules: List<Rule> }
+
+fn Attempt.would_repeat_dead_end(self, song: Song) -> Bool {
+  @dead_ends.any(tried => tried.rules.all(rule => rule.treats_alike(tried.song.value, song)))
 }
 
 // `blocked` holds the usable songs that were tried, none of which fit.
@@ -42,7 +51,7 @@ type Filler {
     every id: Text { rotation.has(id) == @job.lists(category, id) }
   }
   claim every at, attempt in @attempts {
-    every suspect in attempt.suspects { suspect < at }
+    every suspect in attempt.suspects { suspect.at < at }
   }
   claim every method { identical(@job, old @job) }
   // A slot can only be empty once `extend_log` has given up on it.
@@ -142,8 +151,8 @@ fn Filler.settle<C: Catalog>(edit self, edit catalog: C) {
   if @place_song(first_turn: 0, edit catalog) is :blocked(songs) { @filled.leave_empty(songs) }
 }
 
-// Fills the next slot with the first song from `first_turn` on that fits, and sends it to the back
-// of its rotation.
+// Fills the next slot with the first song from `first_turn` on that fits and won't repeat a dead
+// end, and sends it to the back of its rotation.
 fn Filler.place_song<C: Catalog>(edit self, first_turn: Int, edit catalog: C) -> Placement {
   proved require @is_sound(catalog)
   claim if succeeds { @is_sound(catalog) and catalog.follows(old catalog) }
@@ -170,11 +179,12 @@ fn Filler.place_song<C: Catalog>(edit self, first_turn: Int, edit catalog: C) ->
       not @filled.log.fits(song.value) and @job.offers(category, song.value, catalog.codes())
     }
 
-    invariant every done in first_turn..turn {
-      is_accounted_for(rotation.ids[done].value, blocked, catalog)
+    invariant if first_turn == 0 {
+      every done in 0..turn { is_accounted_for(rotation.ids[done].value, blocked, catalog) }
     }
 
     song = catalog.look_up(rotation.ids[turn].value) else continue
+    if first_turn > 0 and @attempts[at].would_repeat_dead_end(song.value) { continue }
     if @filled.try_add(song) {
       rotation.send_to_back(turn)
       @attempts[at].turn = turn
@@ -212,8 +222,9 @@ fn Filler.unblock<C: Catalog>(edit self, edit catalog: C) -> Bool {
 
     if @advance(edit catalog) { continue }
 
-    var suspects = @suspects(edit catalog)
-    culprit = suspects.keys().max() else return false
+    suspects = @suspects(edit catalog)
+    culprit = suspects.map(cause => cause.at).max() else return false
+    song = @filled.log.slots[culprit] else panic("an empty slot blocks nothing")
     spec dead_end = @next_slot()
     while @next_slot() > culprit {
       invariant Filler.advance.calls.size
@@ -226,25 +237,27 @@ fn Filler.unblock<C: Catalog>(edit self, edit catalog: C) -> Bool {
       steps += 1
     }
 
-    _ = suspects.swap_remove(culprit)
-    @attempts[culprit].suspects.add_all(suspects)
-    @attempts[culprit].turn += 1
+    rules = Rule.all.filter(rule => suspects.has(Cause { at: culprit, rule }))
+    edit attempt = @attempts[culprit]
+    attempt.dead_ends.push(DeadEnd { song, rules })
+    attempt.suspects.add_all(suspects.filter(cause => cause.at < culprit))
+    attempt.turn += 1
   }
 
   true
 }
 
-// Returns the earlier slots that had a part in the dead end at the next slot.
-fn Filler.suspects<C: Catalog>(self, edit catalog: C) -> Set<Int> {
+// Returns what the earlier slots had to do with the dead end at the next slot.
+fn Filler.suspects<C: Catalog>(self, edit catalog: C) -> Set<Cause> {
   claim catalog.follows(old catalog)
   claim if succeeds {
-    every suspect in result { suspect < @next_slot() }
+    every suspect in result { suspect.at < @next_slot() }
   }
 
   var suspects = copy @attempts[@next_slot()].suspects
   for id in @rotations[@job.slots[@next_slot()]].ids {
     song = catalog.look_up(id.value) else continue
-    suspects.extend(@filled.log.slots_against(song.value))
+    suspects.extend(@filled.log.causes_against(song.value))
   }
 
   suspects

@@ -19,6 +19,18 @@ pub table Rule      | title: Str {
   artist_separation | "artist separation"
 }
 
+// Returns true if the songs are the same in the one thing that this rule looks at.
+pub fn Rule.treats_alike(self, song: Song, other: Song) -> Bool {
+  match self {
+    :tempo_run => song.sound.tempo == other.sound.tempo
+    :voice_run => song.sound.voice == other.sound.voice
+    :artist_separation => song.artist_key == other.artist_key
+  }
+}
+
+// The song in slot `at` has a part in keeping another out, by this rule.
+pub data Cause { at: Int, rule: Rule }
+
 // What a run of songs can have in common.
 type Aspect = tempo | voice
 
@@ -64,23 +76,23 @@ pub fn ProgramLog.add_empty(edit self) { @slots.push(none) }
 
 pub fn ProgramLog.remove_last(edit self) { _ = @slots.pop() }
 
-// Returns slots whose songs are enough to keep this one out of the next slot, or an empty list if
-// it fits. It won't fit until one of them changes.
-pub fn ProgramLog.slots_against(self, song: Song) -> List<Int> {
+// Returns causes that are enough to keep the song out of the next slot, or an empty list if it
+// fits. It won't fit until one of them changes.
+pub fn ProgramLog.causes_against(self, song: Song) -> List<Cause> {
   claim result.is_empty() == @fits(song)
-  claim every at in result { 0 <= at < @slots.size }
+  claim every cause in result { 0 <= cause.at < @slots.size }
 
-  if @recent_play(song) is some(at) { return [at] }
+  if @recent_play(song) is some(at) { return [Cause { at, rule: :artist_separation }] }
 
-  run_length = if @would_break(:tempo_run, song) {
-    @rules.max_tempo_run
+  (rule, run_length) = if @would_break(:tempo_run, song) {
+    (Rule.tempo_run, @rules.max_tempo_run)
   } else if @would_break(:voice_run, song) {
-    @rules.max_voice_run
+    (Rule.voice_run, @rules.max_voice_run)
   } else {
-    0
+    return []
   }
 
-  List.filled_by(run_length, back => @slots.size - 1 - back)
+  List.filled_by(run_length, back => Cause { at: @slots.size - 1 - back, rule })
 }
 
 // Returns the slot where the song's artist played too recently for the song to go next.
