@@ -3,8 +3,8 @@
 //
 // When no song fits a slot, it goes back by conflict-directed backjumping: straight to the latest
 // slot that had a part in the dead end. Going back one slot at a time would spend the whole limit
-// on songs that have nothing to do with an artist who played ten slots ago. For the same
-// reason, it only tries a song there that differs in what was to blame, such as its tempo.
+// on songs that have nothing to do with an artist who played ten slots ago. For the same reason,
+// it only tries a song there that differs in what was to blame, such as its tempo.
 import ./catalog { Catalog }
 import ./clocks { Category }
 import ./filled { Filled }
@@ -184,6 +184,8 @@ fn Filler.place_song<C: Catalog>(edit self, first_turn: Int, edit catalog: C) ->
     }
 
     song = catalog.look_up(rotation.ids[turn].value) else continue
+
+    // A slot is only left empty after a try from turn 0, which mustn't pass over any song.
     if first_turn > 0 and @attempts[at].would_repeat_dead_end(song.value) { continue }
     if @filled.try_add(song) {
       rotation.send_to_back(turn)

@@ -81,6 +81,9 @@ pub fn ProgramLog.remove_last(edit self) { _ = @slots.pop() }
 pub fn ProgramLog.causes_against(self, song: Song) -> List<Cause> {
   claim result.is_empty() == @fits(song)
   claim every cause in result { 0 <= cause.at < @slots.size }
+  claim every cause in result {
+    @slots[cause.at] is some(played) and cause.rule.treats_alike(played.value, song)
+  }
 
   if @recent_play(song) is some(at) { return [Cause { at, rule: :artist_separation }] }
 
