@@ -45,7 +45,7 @@ A song is fetched when its turn first comes, and remembered for the rest of the 
 
 A proxy's error can look like a song that's missing or has no artist. So if there were any of those, the run ends by asking again for a song that the server did send, and then for each of them. If the server sent none, or any answer has changed, it counts as having failed.
 
-Apart from waiting on the request limit, a week that can be filled takes about a second. Rules that the library can't meet are slower, since every blocked slot may use the whole limit: a week of 10,080 slots, with a third of them blocked, took three and a half minutes at 200 steps.
+Apart from waiting on the request limit, a week that can be filled takes about a second. Rules that the library can't meet are slower, since every blocked slot may use the whole limit: at 200 steps, a week of 2,016 slots from 2,100 songs took 47 seconds with a third of its slots blocked. The time grows with the limit, the blocked slots, the songs and the artist separation.
 
 ## What's proved, and what's tested
 
@@ -53,14 +53,14 @@ The proofs run from the settings in the station file and the server's replies to
 
 | Proved | Where the proof stops. This part is only tested |
 |-|-|
-| The saved log has one row for each slot that the clocks mark in the week that was asked for, in on-air order. It's CSV that reads back as the log that was worked out, and it's only saved after that's done | The heading, and how a time is written |
-| The log never breaks the station's tempo run, voice run or artist separation rule, across hours and days | Which spellings of a name count as one artist. Only two that are identical are proved to be one |
+| The saved log has one row for each slot that the clocks mark in the week that was asked for, in on-air order. It's CSV that reads back as the log that was worked out, once the ' is taken from before a cell that could run as a formula, and it's only saved after that's done | The heading, and how a time is written |
+| The log never breaks the station's tempo run, voice run or artist separation rule, across hours and days. An empty slot counts as a slot | Which spellings of a name count as one artist. Only two that are identical are proved to be one |
 | Checking a song against the latest slots gives the same answer as counting from the start of the log | |
 | Reading a sound code accepts exactly the defined codes. Each song has the artist and the code that the server sent, and the tempo and voice type that the station defined for that code | That a request names the right song |
 | Each song is one that the server listed for its slot's category | That a request names the right category, and that the longest-rested song goes first |
 | A slot is only empty if each song of its category was skipped, or would break a rule after the slots that are before it in the saved log | |
 | The slots that are listed as empty are exactly the empty ones. Each has every rule that blocked one of its songs, and no other | The wording of the reason and of the summary's lines, the order of the rules, and that no song is counted twice |
-| Going back from a blocked slot takes no more steps than the station's limit, and can't loop without taking any. A slot is only given up when the limit is used up, or the search finds no earlier slot to blame | That it blames the right slots, and so finds a full log whenever one exists, given enough steps. Small weeks are compared with trying every log |
+| Going back from a blocked slot takes no more steps than the station's limit, and can't loop without taking any. A slot is only given up when the limit is used up, or the search finds no earlier slot to blame | That it blames the right slots, and so finds a full log whenever one exists, given enough steps. Small weeks are compared with trying every log. That it spends no step on a song that would fail in the same way as one it has tried |
 | A song is only skipped if the reply said that it's missing, or had no artist or no defined code. One that was missing or had no artist is asked for again before the log is saved, and is still unusable | That this tells an outage from a song that's gone. The retries, and that a song isn't otherwise fetched again while it's remembered |
 | Every request goes through one client, which is given the station's request limit | That the client keeps to it, counting retries |
 | The rules, limits, codes and clocks that are used are the ones in the station file | That a mistake in the file is refused, and the message for it |
