@@ -1,4 +1,5 @@
 // These tests run the real main against a fake library server, on a simulated machine.
+import json
 import server/scenarios {
   Behavior, CommandResult, FakeResponse, PeerRequest, Peers, check_all_or_nothing, check_concurrent,
   peer_address, read_file, run_command, set_peer, set_peer_behavior, write_file,
@@ -11,15 +12,29 @@ data Outage { start: Int, end: Int, status: Int, body: Text }
 
 // A category's name is its songs' ids with a + between them. An id is the song's artist, which is
 // one letter, and then its sound code. The song "gone" is listed, but isn't there.
-shared type FakeLibrary { requests: List<Moment> = [], outage: Outage? = none }
+shared type FakeLibrary {
+  requests: List<Moment> = [],
+  outage: Outage? = none,
+  // Replies that take the place of those, by category or id. The last of each is repeated.
+  scripts: Map<Text, List<Text>> = Map(),
+}
 
 fn FakeLibrary.plan_outage(edit self, outage: Outage) { @outage = outage }
+
+fn FakeLibrary.script(edit self, take name: Text, take bodies: List<Text>) {
+  @scripts[name] = bodies
+}
 
 FakeLibrary is Peers {
   fn respond(edit self, request: PeerRequest) -> FakeResponse {
     @requests.push(request.at)
     if @outage is some(outage) and outage.start <= @requests.size - 1 < outage.end {
       return FakeResponse { status: outage.status, body: outage.body }
+    }
+
+    name = request.query.get("category") else request.route.last() else ""
+    if edit @scripts.get(name) is some(bodies) {
+      return FakeResponse { body: if bodies.size > 1 { bodies.remove(0) } else { bodies[0] } }
     }
 
     match request.route {
@@ -66,7 +81,10 @@ const command = "station.json --week 2027-01-11 --out log.csv"
 const old_log = "last week's log"
 
 fn with_station(monday: Str, tuesday: Str, scene: fn()) {
-  contents = station_template.replace("MONDAY", monday).replace("TUESDAY", tuesday)
+  with_station_file(station_template.replace("MONDAY", monday).replace("TUESDAY", tuesday), scene)
+}
+
+fn with_station_file(contents: Str, scene: fn()) {
   variables: [Str] = ["LIBRARY_URL={peer_address("library")}"]
   scenarios.run(
     main,
@@ -81,6 +99,8 @@ fn saved_rows() -> List<Text> {
   saved = read_file("log.csv") else panic("the station starts with a log")
   saved.lines()[1..].map(line => copy line)
 }
+
+fn saved_ids() -> List<Text> { saved_rows().map(row => copy row.split(',').list()[4]) }
 
 const changed_monday: List<Text> = [
   "2027-01-11,mon,23:55,aFF+bSM,bSM,Song bSM,b,SM,slow,male,",
@@ -110,7 +130,7 @@ test "each rule holds across midnight, and is named when it blocks a slot" {
 test "it goes back no further than the station's limit" {
   with_station("aFF+bSF+dSM", "cFF", () => {
     expect run_command(command).exit_code == 1
-    expect saved_rows().map(row => copy row.split(',').list()[4]) == ["aFF", ""]
+    expect saved_ids() == ["aFF", ""]
   })
 }
 
@@ -226,4 +246,104 @@ test "whatever fails, the log is the old one or the new one" {
 
 test "two runs at once leave one whole log" {
   with_station("aFF", "bSM", () => check_concurrent(command, command.replace("01-11", "01-18")))
+}
+
+// ## Bad records
+
+const gold_station = """
+  \{
+    "request_limit": \{"requests": 100, "seconds": 1},
+    "tempos": ["slow", "fast"],
+    "voices": ["female", "male"],
+    "sound_codes": \{
+      "FF": \{"tempo": "fast", "voice": "female"},
+      "SM": \{"tempo": "slow", "voice": "male"},
+      "12": \{"tempo": "slow", "voice": "female"}
+    },
+    "rules": \{"max_tempo_run": 2, "max_voice_run": 2, "artist_separation": 1},
+    "max_steps_back": 10,
+    "clocks": [
+      \{"days": ["mon"], "hours": [0], "slots": [
+        \{"minute": 0, "category": "gold"},
+        \{"minute": 20, "category": "gold"},
+        \{"minute": 40, "category": "gold"}
+      ]}
+    ]
+  }
+  """
+
+const noon = `{"title": "Noon", "artist": "The Wrens", "sound_code": "12"}`
+const all_filled = "Filled 3 of 3 slots.\n"
+
+fn list_songs(category: Str, ids: [Text]) {
+  Peers.script(category, [json.object().texts("songs", ids).finish()])
+}
+
+// There are three slots of gold, which lists a, x and b. The records of a and b are good.
+fn with_gold(scene: fn()) {
+  with_station_file(gold_station, () => {
+    list_songs("gold", ["a", "x", "b"])
+    Peers.script("a", [`{"title": "Dawn", "artist": "The Owls", "sound_code": "FF"}`])
+    Peers.script("b", [`{"title": "Dusk", "artist": "The Larks", "sound_code": "SM"}`])
+    scene()
+  })
+}
+
+test "a song with a bad record is skipped, at the same cost in requests as a missing one" {
+  (record, why) = each(
+    (`{"title": 1999, "artist": "Prince", "sound_code": "FF"}`, "its title isn't text"),
+    (`{"title": "Noon", "artist": "The Wrens", "sound_code": 12}`, "its sound code isn't text"),
+    (`{"title": "Noon", "artist": ["A", "B"], "sound_code": "FF"}`, "its artist isn't text"),
+    (`{"sound_code": 12, "artist": true, "title": null}`, "its artist isn't text"),
+    (
+      `{"title": null, "artist": null, "sound_code": null}`,
+      "its title, artist and sound code are all null",
+    ),
+  )
+  with_gold(() => {
+    Peers.script("x", [record])
+    expect run_command(command)
+      == CommandResult { stdout: all_filled, stderr: "logfill: skipped song \"x\": {why}\n" }
+    expect saved_ids() == ["a", "b", "a"] and Peers.requests.size == 6
+  })
+}
+
+test "a song is played if its code is digits in quotes, or its title is null or left out" {
+  record = each(noon, noon.replace(`"Noon"`, "null"), noon.replace(`"title": "Noon", `, ""))
+  with_gold(() => {
+    Peers.script("x", [record])
+    expect run_command(command) == CommandResult { stdout: all_filled }
+    expect saved_ids() == ["a", "x", "b"]
+  })
+}
+
+test "a server that only sends bad records doesn't replace the old log" {
+  with_gold(() => {
+    for id in ["a", "x", "b"] {
+      Peers.script(id, [noon.replace(`"The Wrens"`, `["A", "B"]`)])
+    }
+
+    expect run_command(command).exit_code == 3 and read_file("log.csv") == old_log
+  })
+}
+
+test "a bad record that's good when it's asked for again was an outage" {
+  with_gold(() => {
+    Peers.script("x", [`{"title": 503}`, noon])
+    expect run_command(command).exit_code == 3 and read_file("log.csv") == old_log
+  })
+}
+
+test "a reply that's no record, or no list of ids, stops the run" {
+  (name, body) = each(
+    ("x", "<html>"),
+    ("x", "[]"),
+    ("x", `{"error": "busy"}`),
+    ("gold", `{"songs": ["a", 7, "b"]}`),
+    ("gold", `{"songs": ["a", null, "b"]}`),
+  )
+  with_gold(() => {
+    Peers.script(name, [body])
+    expect run_command(command).exit_code == 3 and read_file("log.csv") == old_log
+  })
 }
