@@ -4,6 +4,7 @@ import server/scenarios {
   Behavior, CommandResult, FakeResponse, PeerRequest, Peers, check_all_or_nothing, check_concurrent,
   peer_address, read_file, run_command, set_peer, set_peer_behavior, write_file,
 }
+import ./samples { Artist }
 
 with scenarios
 
@@ -14,6 +15,7 @@ data Outage { start: Int, end: Int, status: Int, body: Text }
 // one letter, and then its sound code. The song "gone" is listed, but isn't there.
 shared type FakeLibrary {
   requests: List<Moment> = [],
+  asked_for: Set<Text> = Set(),  // categories and ids
   outage: Outage? = none,
   // Replies that take the place of those, by category or id. The last of each is repeated.
   scripts: Map<Text, List<Text>> = Map(),
@@ -33,6 +35,7 @@ FakeLibrary is Peers {
     }
 
     name = request.query.get("category") else request.route.last() else ""
+    @asked_for.add(name)
     if edit @scripts.get(name) is some(bodies) {
       return FakeResponse { body: if bodies.size > 1 { bodies.remove(0) } else { bodies[0] } }
     }
@@ -197,6 +200,9 @@ test "no outage changes the log, whenever it comes and whatever it answers" {
     (200, "<html>"),
     (200, "\{}"),
     (200, `{"title": "Service Unavailable", "status": 503}`),
+    (200, `{"title": 503}`),
+    (200, `{"title": "Noon", "artist": "The Wrens", "sound_code": 12}`),
+    (200, `{"title": null, "artist": null, "sound_code": null}`),
   )
   (start, length) = (each(0..10), each(1, 2, 3, 4, 99))
   with_station("gone+aFF+bSM", "cFF", () => {
@@ -345,5 +351,73 @@ test "a reply that's no record, or no list of ids, stops the run" {
   with_gold(() => {
     Peers.script(name, [body])
     expect run_command(command).exit_code == 3 and read_file("log.csv") == old_log
+  })
+}
+
+type Field = usual | left_out | null | other(json.Sample)
+type GoldCode = fast | slow
+
+data Record { artist: Artist, code: GoldCode, fields: [Field; 3] }
+  where not fields.all(field => field is :left_out)
+
+type Records = List<Record> where it.size <= 6
+
+fn Record.body(self) -> Text {
+  usual = ["Noon", @artist.name, if @code is :fast { "FF" } else { "SM" }]
+  var record = json.object()
+  for at, name in ["title", "artist", "sound_code"] {
+    record = match @fields[at] {
+      :usual => record.text(name, usual[at])
+      :left_out => record
+      :null => record.put(name, json.Tree.null)
+      :other(value) => record.put(name, value.tree())
+    }
+  }
+
+  record.finish()
+}
+
+// Returns what's wrong with a bad record.
+fn Record.flaw(self) -> Text? {
+  sent = json.parse(@body())
+  values = ["title", "artist", "sound_code"].map(name => sent.at(name).value())
+  for at, name in ["title", "artist", "sound code"] {
+    if values[at] is not :text(_) | :null | :missing { return "its {name} isn't text" }
+  }
+
+  if not values.all(value => value is :null) { return none }
+  "its title, artist and sound code are all null"
+}
+
+test "whatever the records hold, the run is the one without the bad ones, and names those" (
+  records: Records,
+) {
+  with_gold(() => {
+    ids = List.filled_by(records.size, at => "s{at}")
+    var lines = List<Text>(), others = List<Text>()
+    for at, record in records {
+      Peers.script(ids[at], [record.body()])
+      match record.flaw() {
+        some(why) => lines.push("logfill: skipped song \"{ids[at]}\": {why}")
+        none => others.push(ids[at])
+      }
+    }
+
+    // Song a shows that the server is up, and is last so that the others get their turns first.
+    list_songs("gold", others + ["a"])
+    expected = run_command(command)
+    expected_log = read_file("log.csv")
+    expect expected.exit_code <= 1
+
+    write_file("log.csv", old_log)
+    list_songs("gold", ids + ["a"])
+    result = run_command(command)
+    expect result.exit_code == expected.exit_code and result.stdout == expected.stdout
+    expect read_file("log.csv") == expected_log
+
+    // A bad record is only named if its turn came.
+    named = result.stderr.lines().filter(line => lines.has(line)).map(line => copy line)
+    expect named == lines.filter(line => Peers.asked_for.has(line.split('"').list()[1]))
+    expect result.stderr.lines().filter(line => not lines.has(line)) == expected.stderr.lines()
   })
 }
