@@ -1,5 +1,5 @@
 // The station's library server, and what's remembered of its songs.
-import json { Json }
+import json { Json, RawJson }
 import lru
 import rate_limit
 import web
@@ -10,7 +10,19 @@ import ./sound_codes { Codebook }
 // A song that has been forgotten is fetched again, so this only bounds the memory that's used.
 const default_cache_size = 100_000
 
-pub type SkipReason = not_found | no_artist | no_sound_code | undefined_sound_code(Text)
+pub type SkipReason =
+  | not_found
+  | bad_record(Flaw)
+  | no_artist
+  | no_sound_code
+  | undefined_sound_code(Text)
+
+pub table Flaw | problem: Str {
+  title        | "its title isn't text"
+  artist       | "its artist isn't text"
+  sound_code   | "its sound code isn't text"
+  all_null     | "its title, artist and sound code are all null"
+}
 
 pub type Library {
   api: web.Client,
@@ -27,7 +39,10 @@ pub type Library {
 pub data LibraryFailure { message: Text }
 
 data Listing is Json { songs: List<Text> }
-data Metadata is Json { title: Text?, artist: Text?, sound_code: Text? }
+
+// Any JSON value fits these, so a bad field is told from a reply that can't be read. A field is
+// only none if it's left out.
+data Metadata is Json { title: RawJson?, artist: RawJson?, sound_code: RawJson? }
 
 pub fn Library.new(
   site: web.Site,
@@ -99,11 +114,11 @@ pub fn Library.song(edit self, id: Str) -> Frozen<Song>? {
   song
 }
 
-// A proxy whose server is down may answer 404, or with an object that has a title and no artist.
-// Only a reply that names an artist is surely the library's own.
+// A proxy whose server is down may answer 404, or with an object such as {"title": 503}. Only a
+// good record that names an artist is surely the library's own.
 fn SkipReason.could_be_an_outage(self) -> Bool {
   match self {
-    :not_found | :no_artist => true
+    :not_found | :bad_record(_) | :no_artist => true
     :no_sound_code | :undefined_sound_code(_) => false
   }
 }
@@ -111,27 +126,29 @@ fn SkipReason.could_be_an_outage(self) -> Bool {
 // Fails if a song may have been skipped because the server was down. It first sees that the server
 // is up, and then asks for each doubtful song again, so no single outage can pass both checks.
 pub fn Library.confirm_skips(self) {
-  // Each song that was missing or had no artist was asked for again, and is still unusable.
+  // Each song that was missing, bad or without an artist was asked for again, and still is.
   claim if succeeds {
     every id, reason in @skipped {
-      if reason is :not_found | :no_artist { Library.names_artist(_, id) returned false }
+      if reason is :not_found | :bad_record(_) | :no_artist {
+        Library.is_sent(_, id) returned false
+      }
     }
   }
 
   // It only goes on to those once the server has sent a song.
-  claim before Library.names_artist(_, _) {
-    Library.names_artist.calls.size == 0 or Library.names_artist returned true
+  claim before Library.is_sent(_, _) {
+    Library.is_sent.calls.size == 0 or Library.is_sent returned true
   }
 
   if not @skipped.any((_, reason) => reason.could_be_an_outage()) { return }
 
-  is_up = @known_song() is some(known) and @names_artist(known)
+  is_up = @known_song() is some(known) and @is_sent(known)
   if not is_up {
     fail LibraryFailure { message: "the library server lists songs, but isn't sending them" }
   }
 
   for id, reason in @skipped {
-    if reason.could_be_an_outage() and @names_artist(id) {
+    if reason.could_be_an_outage() and @is_sent(id) {
       fail LibraryFailure {
         message: "the library server didn't send song \"{id}\" at first, so it may have been down",
       }
@@ -149,8 +166,8 @@ fn Library.known_song(self) -> Text? {
   none
 }
 
-// Asks the server again, whatever is remembered.
-fn Library.names_artist(self, id: Str) -> Bool {
+// Asks the server again, whatever is remembered, and returns true for a good record with an artist.
+fn Library.is_sent(self, id: Str) -> Bool {
   claim if succeeds { Library.fetch_song(_, id) called }
   claim if succeeds and not result { Library.fetch_song(_, id) failed SkipReason }
 
@@ -167,9 +184,10 @@ fn Library.fetch_song(self, id: Str) -> Song {
   // Its artist and its sound code are the ones that the server sent.
   claim if succeeds {
     last web.Client.get_json<Metadata> returned sent
-      and sent.artist == result.artist
-      and sent.sound_code == result.sound_code
-      and (sent.title else "") == result.title
+      and not is_bad(sent)
+      and text_of(sent.artist) == result.artist
+      and text_of(sent.sound_code) == result.sound_code
+      and (text_of(sent.title) else "") == result.title
   }
 
   // A song is only skipped for what the server said of it, and never because the server was down.
@@ -188,18 +206,52 @@ fn Library.fetch_song(self, id: Str) -> Song {
     fail LibraryFailure { message: "can't fetch song \"{id}\": the reply has no metadata" }
   }
 
-  artist = metadata.artist else fail SkipReason.no_artist
+  if is_null(metadata.title) and is_null(metadata.artist) and is_null(metadata.sound_code) {
+    fail SkipReason.bad_record(:all_null)
+  }
+
+  // A record may be bad whatever else it lacks, so every field is read first.
+  title = read_field(metadata.title, :title) else ""
+  named_artist = read_field(metadata.artist, :artist)
+  given_code = read_field(metadata.sound_code, :sound_code)
+
+  artist = named_artist else fail SkipReason.no_artist
   if artist_key(artist).is_empty() { fail SkipReason.no_artist }
 
-  code = metadata.sound_code else fail SkipReason.no_sound_code
-  song = Song(id, title: metadata.title else "", artist, sound_code: code, @codebook)
-  song else fail SkipReason.undefined_sound_code(code)
+  code = given_code else fail SkipReason.no_sound_code
+  Song(id, title, artist, sound_code: code, @codebook)
+    else fail SkipReason.undefined_sound_code(code)
 }
 
-// The reply is about a song, but doesn't name its artist or give it one of the station's codes.
+fn is_null(field: RawJson?) -> Bool { field is some(value) and value.text() == "null" }
+
+// Returns none if the field is null or left out. Nothing is converted, so a number isn't text.
+fn read_field(field: RawJson?, flaw: Flaw) -> Text? {
+  value = try field
+  if is_null(field) { return none }
+  json.unquote(value.text()) else fail SkipReason.bad_record(flaw)
+}
+
+// ## A song's record, as the claims state it
+
+spec fn text_of(field: RawJson?) -> Text? { json.unquote((try field).text()) }
+
+spec fn is_wrong(field: RawJson?) -> Bool {
+  field is some(value) and value.text() != "null" and text_of(field) is none
+}
+
+spec fn is_bad(sent: Metadata) -> Bool {
+  is_wrong(sent.title)
+    or is_wrong(sent.artist)
+    or is_wrong(sent.sound_code)
+    or is_null(sent.title) and is_null(sent.artist) and is_null(sent.sound_code)
+}
+
+// The reply is about a song, but it's bad, or doesn't name its artist or give it one of the
+// station's codes.
 spec fn is_unusable(sent: Metadata, codebook: Codebook) -> Bool {
-  has_artist = sent.artist is some(artist) and not artist_key(artist).is_empty()
-  has_code = sent.sound_code is some(code) and codebook.sounds.has(code)
+  has_artist = text_of(sent.artist) is some(artist) and not artist_key(artist).is_empty()
+  has_code = text_of(sent.sound_code) is some(code) and codebook.sounds.has(code)
   (sent.title is not none or sent.artist is not none or sent.sound_code is not none)
-    and not (has_artist and has_code)
+    and (is_bad(sent) or not (has_artist and has_code))
 }

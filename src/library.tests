@@ -110,10 +110,21 @@ test "a song is fetched again only after it has been pushed out of memory" {
     == ["/songs/a", "/songs/b", "/songs/c", "/songs/b"]
 }
 
+test "a title is read as it's written" {
+  (written, title) = each((` "null" `, "null"), (`"\"\u00e9\""`, `"é"`), (`"a\ud800"`, "a\u{fffd}"))
+  expect look_up([Reply { body: good_song.replace(`"Dawn"`, written) }], "a").answer == title
+}
+
 test "a song that can't be used is skipped, and only asked for once" {
+  deep_list = "[".repeat(200) + "]".repeat(200)
   (reply, reason) = each(
     (Reply { status: 404 }, SkipReason.not_found),
     (Reply { status: 410 }, SkipReason.not_found),
+    (Reply { body: `{"title": 1999}` }, SkipReason.bad_record(:title)),
+    (Reply { body: `{"title": {"a": 1, "a": 1e999}}` }, SkipReason.bad_record(:title)),
+    (Reply { body: `{"artist": X}`.replace("X", deep_list) }, SkipReason.bad_record(:artist)),
+    (Reply { body: `{"sound_code": false}` }, SkipReason.bad_record(:sound_code)),
+    (Reply { body: `{"sound_code": null }` }, SkipReason.no_artist),
     (Reply { body: `{"sound_code": "FF"}` }, SkipReason.no_artist),
     (Reply { body: `{"artist": " ", "sound_code": "FF"}` }, SkipReason.no_artist),
     (Reply { body: `{"artist": "\u200b", "sound_code": "FF"}` }, SkipReason.no_artist),
@@ -135,10 +146,13 @@ fn confirm(replies: [Reply]) -> Exchange {
 
 const missing = Reply { status: 404 }
 const uncoded = Reply { body: `{"artist": "Bo"}` }
+const bad = Reply { body: `{"artist": "Bo", "sound_code": 12}` }
 
-test "a missing song is asked for again, after a song that the server has" {
-  (doubtful, known) = (each(missing, Reply { body: `{"title": "Dawn"}` }), each(Reply {}, uncoded))
-  confirmed = confirm([doubtful, known, known, doubtful])
+fn each_doubtful() -> Reply { each(missing, bad, Reply { body: `{"title": "Dawn"}` }) }
+
+test "a missing or bad song is asked for again, after a song that the server has" {
+  known = each(Reply {}, uncoded)
+  confirmed = confirm([each_doubtful(), known, known, each_doubtful()])
   expect confirmed.answer == "confirmed"
   expect confirmed.paths() == ["/songs/a", "/songs/b", "/songs/b", "/songs/a"]
 }
@@ -149,9 +163,9 @@ test "a song that's skipped for its sound code isn't asked for again" {
 }
 
 test "a skip isn't believed if the server sends no song, or then sends that one" {
-  expect confirm([each(missing, Reply {}), missing]).answer
+  expect confirm([each(missing, bad, Reply {}), each_doubtful()]).answer
     == "the library server lists songs, but isn't sending them"
-  expect confirm([missing, Reply {}]).answer
+  expect confirm([each_doubtful(), each(Reply {}, uncoded)]).answer
     == `the library server didn't send song "a" at first, so it may have been down`
 }
 

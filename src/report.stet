@@ -82,6 +82,7 @@ fn reason_for(gap: Gap) -> Text {
 pub fn skipped_song(id: Str, reason: SkipReason) -> Text {
   why: Text = match reason {
     :not_found => "the library server has no such song"
+    :bad_record(flaw) => flaw.problem
     :no_artist => "it has no artist"
     :no_sound_code => "it has no sound code"
     :undefined_sound_code(code) => "the station hasn't defined its sound code, \"{code}\""
