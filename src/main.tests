@@ -421,3 +421,42 @@ test "whatever the records hold, the run is the one without the bad ones, and na
     expect result.stderr.lines().filter(line => not lines.has(line)) == expected.stderr.lines()
   })
 }
+
+// ## Ids that can't go in a request
+
+fn unusable_id_line(id: Str) -> Text {
+  "logfill: skipped song \"{id}\": its id can't go in a request to the library server\n"
+}
+
+test "an id that can't go in a request is skipped, and never asked for" {
+  with_gold(() => {
+    list_songs("gold", ["", "a", "..", "b"])
+    expect run_command(command)
+      == CommandResult { stdout: all_filled, stderr: unusable_id_line("") + unusable_id_line("..") }
+    expect saved_ids() == ["a", "b", "a"] and Peers.requests.size == 3
+  })
+}
+
+test "an id that can't go in a request is no sign of an outage" {
+  with_gold(() => {
+    list_songs("gold", [""])
+    result = run_command(command)
+    expect result.exit_code == 1 and result.stderr == unusable_id_line("")
+    expect saved_rows().count(row => row.ends_with(",the category has no usable song")) == 3
+    expect Peers.requests.size == 1
+  })
+}
+
+test "an id that can't go in a request is no sign that the server is up" {
+  with_gold(() => {
+    list_songs("gold", ["", "x"])
+    Peers.script("x", [`{"title": 503}`])
+    result = run_command(command)
+    expect result.exit_code == 3 and result.stderr.contains("isn't sending them")
+    expect read_file("log.csv") == old_log
+
+    // Here the only song that it sent is skipped too, for its sound code.
+    list_songs("gold", ["", "x", "cXX"])
+    expect run_command(command).exit_code == 1
+  })
+}
