@@ -179,6 +179,7 @@ fn Library.is_sent(self, id: Str) -> Bool {
 // would give a log that blames the rules for its empty slots.
 fn Library.fetch_song(self, id: Str) -> Song {
   claim before web.Client.get_json(client, _) { client.max_rate == @api.max_rate }
+  claim before web.Client.get_json(_, path) { @api.site.address_of(path) is not none }
   claim if succeeds { result.id == id and result.is_coded_by(@codebook) }
 
   // Its artist and its sound code are the ones that the server sent.

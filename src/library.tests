@@ -100,6 +100,44 @@ test "a song is asked for by its exact id" {
   expect looked_up.answer == id and looked_up.paths() == [path]
 }
 
+// What an id is made of. Some of these have a meaning in a path, or do once they're decoded.
+table IdPart    | text: Str {
+  letter        | "a"
+  dot           | "."
+  slash         | "/"
+  backslash     | "\\"
+  semicolon     | ";"
+  question_mark | "?"
+  hash          | "#"
+  space         | " "
+  nul           | "\u{0}"
+  percent       | "%"
+  encoded_dot   | "%2e"
+  encoded_slash | "%2F"
+}
+
+type IdParts = List<IdPart> where it.size <= 5
+
+// The song is skipped with no request if the client would refuse to send one, and else is fetched.
+fn check_id(id: Str) {
+  asked = exchange(
+    [Reply {}],
+    library => "{library.api.send("/songs/{id}", web.Request {}) is :response(_)}",
+  )
+  looked_up = exchange([Reply {}], library => library.song(id)?.title else "skipped")
+  expect looked_up.answer == if asked.answer == "true" { "Dawn" } else { "skipped" }
+  expect looked_up.paths() == asked.paths()
+}
+
+test "no id stops the run, and each that can go in a request does" (parts: IdParts, text: Text) {
+  check_id(parts.map(part => part.text).join(""))
+  check_id(text)
+}
+
+test "an id may make a valid Url that the client still refuses" {
+  check_id(each("%2e", "..%2f", "..?a", "..#", "a\u{0}b"))
+}
+
 test "a song with no title can still be played" {
   expect look_up([Reply { body: `{"artist": "Bo", "sound_code": "FF"}` }], "a").answer == ""
 }
