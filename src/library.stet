@@ -11,6 +11,7 @@ import ./sound_codes { Codebook }
 const default_cache_size = 100_000
 
 pub type SkipReason =
+  | unusable_id
   | not_found
   | bad_record(Flaw)
   | no_artist
@@ -114,12 +115,16 @@ pub fn Library.song(edit self, id: Str) -> Frozen<Song>? {
   song
 }
 
+// What a skipped song shows about the server.
+type Evidence = is_up | may_be_down | never_asked
+
 // A proxy whose server is down may answer 404, or with an object such as {"title": 503}. Only a
 // good record that names an artist is surely the library's own.
-fn SkipReason.could_be_an_outage(self) -> Bool {
+fn SkipReason.evidence(self) -> Evidence {
   match self {
-    :not_found | :bad_record(_) | :no_artist => true
-    :no_sound_code | :undefined_sound_code(_) => false
+    :unusable_id => :never_asked
+    :not_found | :bad_record(_) | :no_artist => :may_be_down
+    :no_sound_code | :undefined_sound_code(_) => :is_up
   }
 }
 
@@ -140,7 +145,7 @@ pub fn Library.confirm_skips(self) {
     Library.is_sent.calls.size == 0 or Library.is_sent returned true
   }
 
-  if not @skipped.any((_, reason) => reason.could_be_an_outage()) { return }
+  if not @skipped.any((_, reason) => reason.evidence() is :may_be_down) { return }
 
   is_up = @known_song() is some(known) and @is_sent(known)
   if not is_up {
@@ -148,7 +153,7 @@ pub fn Library.confirm_skips(self) {
   }
 
   for id, reason in @skipped {
-    if reason.could_be_an_outage() and @is_sent(id) {
+    if reason.evidence() is :may_be_down and @is_sent(id) {
       fail LibraryFailure {
         message: "the library server didn't send song \"{id}\" at first, so it may have been down",
       }
@@ -160,7 +165,7 @@ pub fn Library.confirm_skips(self) {
 fn Library.known_song(self) -> Text? {
   if @seen.entries.first() is some(entry) { return entry.key }
   for id, reason in @skipped {
-    if not reason.could_be_an_outage() { return id }
+    if reason.evidence() is :is_up { return id }
   }
 
   none
@@ -171,7 +176,7 @@ fn Library.is_sent(self, id: Str) -> Bool {
   claim if succeeds { Library.fetch_song(_, id) called }
   claim if succeeds and not result { Library.fetch_song(_, id) failed SkipReason }
 
-  _ = @fetch_song(id) catch SkipReason(reason) { return not reason.could_be_an_outage() }
+  _ = @fetch_song(id) catch SkipReason(reason) { return reason.evidence() is :is_up }
   true
 }
 
@@ -179,7 +184,7 @@ fn Library.is_sent(self, id: Str) -> Bool {
 // would give a log that blames the rules for its empty slots.
 fn Library.fetch_song(self, id: Str) -> Song {
   claim before web.Client.get_json(client, _) { client.max_rate == @api.max_rate }
-  claim before web.Client.get_json(_, path) { @api.site.address_of(path) is not none }
+  claim before web.Client.get_json(_, _) { can_go_in_request(id) }
   claim if succeeds { result.id == id and result.is_coded_by(@codebook) }
 
   // Its artist and its sound code are the ones that the server sent.
@@ -191,11 +196,15 @@ fn Library.fetch_song(self, id: Str) -> Song {
       and (text_of(sent.title) else "") == result.title
   }
 
-  // A song is only skipped for what the server said of it, and never because the server was down.
-  claim if fails SkipReason {
-    (any web.Client.get_json<Metadata> failed e { e.cause is :missing })
+  // A song is only skipped for its id or what the server said of it, and never because the server
+  // was down.
+  claim if fails SkipReason(_) {
+    not can_go_in_request(id)
+      or (any web.Client.get_json<Metadata> failed e { e.cause is :missing })
       or any web.Client.get_json<Metadata> returned sent { is_unusable(sent, @codebook) }
   }
+
+  if not can_go_in_request(id) { fail SkipReason.unusable_id }
 
   metadata = @api.get_json<Metadata>("/songs/{id}") catch e {
     if e.cause is :missing { fail SkipReason.not_found }
@@ -222,6 +231,14 @@ fn Library.fetch_song(self, id: Str) -> Song {
   code = given_code else fail SkipReason.no_sound_code
   Song(id, title, artist, sound_code: code, @codebook)
     else fail SkipReason.undefined_sound_code(code)
+}
+
+// The client won't send a path that a server might decode into another, as with the id "..", "%2e"
+// or one with a NUL. `Url.is_valid` lets some of those by. `object_path` doesn't, but it also
+// refuses a slash with nothing beside it, which is fine in an id.
+fn can_go_in_request(id: Str) -> Bool {
+  not id.is_empty()
+    and id.split('/').all(part => part.is_empty() or web.object_path("/songs/", part) is not none)
 }
 
 fn is_null(field: RawJson?) -> Bool { field is some(value) and value.text() == "null" }

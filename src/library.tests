@@ -138,6 +138,10 @@ test "an id may make a valid Url that the client still refuses" {
   check_id(each("%2e", "..%2f", "..?a", "..#", "a\u{0}b"))
 }
 
+test "an id with slashes is only skipped for what's between them" {
+  check_id(each("/", "a/", "a//b", "/..", "a/%2e/"))
+}
+
 test "a song with no title can still be played" {
   expect look_up([Reply { body: `{"artist": "Bo", "sound_code": "FF"}` }], "a").answer == ""
 }

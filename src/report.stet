@@ -81,6 +81,7 @@ fn reason_for(gap: Gap) -> Text {
 
 pub fn skipped_song(id: Str, reason: SkipReason) -> Text {
   why: Text = match reason {
+    :unusable_id => "its id can't go in a request to the library server"
     :not_found => "the library server has no such song"
     :bad_record(flaw) => flaw.problem
     :no_artist => "it has no artist"
