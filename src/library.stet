@@ -140,6 +140,13 @@ pub fn Library.confirm_skips(self) {
     }
   }
 
+  // If there were any, the server has just sent a song, so it isn't only sending bad records.
+  claim if succeeds {
+    every _, reason in @skipped {
+      if reason is :not_found | :bad_record(_) | :no_artist { Library.is_sent returned true }
+    }
+  }
+
   // It only goes on to those once the server has sent a song.
   claim before Library.is_sent(_, _) {
     Library.is_sent.calls.size == 0 or Library.is_sent returned true
@@ -175,6 +182,10 @@ fn Library.known_song(self) -> Text? {
 fn Library.is_sent(self, id: Str) -> Bool {
   claim if succeeds { Library.fetch_song(_, id) called }
   claim if succeeds and not result { Library.fetch_song(_, id) failed SkipReason }
+  claim if succeeds {
+    result
+      == any web.Client.get_json<Metadata> returned sent { not is_bad(sent) and has_artist(sent) }
+  }
 
   _ = @fetch_song(id) catch SkipReason(reason) { return reason.evidence() is :is_up }
   true
@@ -197,11 +208,19 @@ fn Library.fetch_song(self, id: Str) -> Song {
   }
 
   // A song is only skipped for its id or what the server said of it, and never because the server
-  // was down.
-  claim if fails SkipReason(_) {
-    not can_go_in_request(id)
-      or (any web.Client.get_json<Metadata> failed e { e.cause is :missing })
-      or any web.Client.get_json<Metadata> returned sent { is_unusable(sent, @codebook) }
+  // was down. The reason that's given is true.
+  claim if fails SkipReason(reason) {
+    match reason {
+      :unusable_id => not can_go_in_request(id)
+      :not_found => any web.Client.get_json<Metadata> failed e { e.cause is :missing }
+      else => any web.Client.get_json<Metadata> returned sent { reason.is_true_of(sent, @codebook) }
+    }
+  }
+
+  // Nothing that's in a record's fields can stop the run.
+  claim if fails LibraryFailure(_) {
+    (any web.Client.get_json<Metadata> failed e { e.cause is not :missing })
+      or any web.Client.get_json<Metadata> returned sent { not has_fields(sent) }
   }
 
   if not can_go_in_request(id) { fail SkipReason.unusable_id }
@@ -258,18 +277,40 @@ spec fn is_wrong(field: RawJson?) -> Bool {
   field is some(value) and value.text() != "null" and text_of(field) is none
 }
 
-spec fn is_bad(sent: Metadata) -> Bool {
-  is_wrong(sent.title)
-    or is_wrong(sent.artist)
-    or is_wrong(sent.sound_code)
-    or is_null(sent.title) and is_null(sent.artist) and is_null(sent.sound_code)
+spec fn has_fields(sent: Metadata) -> Bool {
+  sent.title is not none or sent.artist is not none or sent.sound_code is not none
 }
 
-// The reply is about a song, but it's bad, or doesn't name its artist or give it one of the
-// station's codes.
-spec fn is_unusable(sent: Metadata, codebook: Codebook) -> Bool {
-  has_artist = text_of(sent.artist) is some(artist) and not artist_key(artist).is_empty()
-  has_code = text_of(sent.sound_code) is some(code) and codebook.sounds.has(code)
-  (sent.title is not none or sent.artist is not none or sent.sound_code is not none)
-    and (is_bad(sent) or not (has_artist and has_code))
+spec fn has_artist(sent: Metadata) -> Bool {
+  text_of(sent.artist) is some(artist) and not artist_key(artist).is_empty()
+}
+
+// If several fields aren't text, only the first is the flaw.
+spec fn has_flaw(sent: Metadata, flaw: Flaw) -> Bool {
+  match flaw {
+    :title => is_wrong(sent.title)
+    :artist => is_wrong(sent.artist) and not is_wrong(sent.title)
+    :sound_code =>
+      is_wrong(sent.sound_code) and not is_wrong(sent.title) and not is_wrong(sent.artist)
+    :all_null => [sent.title, sent.artist, sent.sound_code].all(field => field?.text() == "null")
+  }
+}
+
+spec fn is_bad(sent: Metadata) -> Bool {
+  has_flaw(sent, :title)
+    or has_flaw(sent, :artist)
+    or has_flaw(sent, :sound_code)
+    or has_flaw(sent, :all_null)
+}
+
+spec fn SkipReason.is_true_of(self, sent: Metadata, codebook: Codebook) -> Bool {
+  code = text_of(sent.sound_code)
+  match self {
+    :unusable_id | :not_found => false
+    :bad_record(flaw) => has_flaw(sent, flaw)
+    :no_artist => has_fields(sent) and not is_bad(sent) and not has_artist(sent)
+    :no_sound_code => not is_bad(sent) and has_artist(sent) and code is none
+    :undefined_sound_code(given) =>
+      not is_bad(sent) and has_artist(sent) and code == given and not codebook.sounds.has(given)
+  }
 }
