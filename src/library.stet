@@ -155,9 +155,7 @@ pub fn Library.confirm_skips(self) {
   if not @skipped.any((_, reason) => reason.evidence() is :may_be_down) { return }
 
   is_up = @known_song() is some(known) and @is_sent(known)
-  if not is_up {
-    fail LibraryFailure { message: "the library server lists songs, but isn't sending them" }
-  }
+  if not is_up { fail LibraryFailure { message: @outage_message() } }
 
   for id, reason in @skipped {
     if reason.evidence() is :may_be_down and @is_sent(id) {
@@ -166,6 +164,17 @@ pub fn Library.confirm_skips(self) {
       }
     }
   }
+}
+
+// A server that has changed its replies won't recover by itself, so this gives an example of them.
+fn Library.outage_message(self) -> Text {
+  message = "the library server lists songs, but isn't sending them"
+  if @known_song() is not none { return message }
+  for id, reason in @skipped {
+    if reason is :bad_record(flaw) { return "{message} (for song \"{id}\", {flaw.problem})" }
+  }
+
+  message
 }
 
 // Returns the id of a song that the server has sent with its artist.

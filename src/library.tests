@@ -188,9 +188,10 @@ fn confirm(replies: [Reply]) -> Exchange {
 
 const missing = Reply { status: 404 }
 const uncoded = Reply { body: `{"artist": "Bo"}` }
+const no_artist = Reply { body: `{"title": "Dawn"}` }
 const bad = Reply { body: `{"artist": "Bo", "sound_code": 12}` }
 
-fn each_doubtful() -> Reply { each(missing, bad, Reply { body: `{"title": "Dawn"}` }) }
+fn each_doubtful() -> Reply { each(missing, bad, no_artist) }
 
 test "a missing or bad song is asked for again, after a song that the server has" {
   known = each(Reply {}, uncoded)
@@ -205,8 +206,13 @@ test "a song that's skipped for its sound code isn't asked for again" {
 }
 
 test "a skip isn't believed if the server sends no song, or then sends that one" {
-  expect confirm([each(missing, bad, Reply {}), each_doubtful()]).answer
-    == "the library server lists songs, but isn't sending them"
+  not_sending = "the library server lists songs, but isn't sending them"
+  expect confirm([Reply {}, each_doubtful()]).answer == not_sending
+  expect confirm([missing, each(missing, no_artist)]).answer == not_sending
+  expect confirm([missing, bad]).answer
+    == not_sending + ` (for song "b", its sound code isn't text)`
+  expect confirm([bad, each_doubtful()]).answer
+    == not_sending + ` (for song "a", its sound code isn't text)`
   expect confirm([each_doubtful(), each(Reply {}, uncoded)]).answer
     == `the library server didn't send song "a" at first, so it may have been down`
 }
