@@ -142,3 +142,29 @@ busiest = {"clocks": clocks_of(["hits", "gold", "gold"] * 20), "rules": rules_of
 rows = fill("the largest week", songs, **busiest)
 assert len(rows) == 7 * 24 * 60 and count_empty(rows) == 0
 assert len(server.paths) < 10_000, "songs were fetched before their turn"
+
+# With a bad record or an unusable id before each song, the log is the same.
+saved, fetched = pathlib.Path("log.csv").read_bytes(), set(server.paths)
+flaws = itertools.cycle([
+    ("bad-{}", {"title": 1999}, "its title isn't text"),
+    ("bad-{}", {"artist": ["A", "B"]}, "its artist isn't text"),
+    ("bad-{}", {"sound_code": 12}, "its sound code isn't text"),
+    ("bad-{}", dict.fromkeys(["title", "artist", "sound_code"]), "its title, artist and sound code are all null"),
+    ("../{}", {}, "its id can't go in a request to the library server"),
+    ("%2e/{}", {}, "its id can't go in a request to the library server"),
+])
+server.songs, server.paths, lines = {}, [], []
+for (song_id, song), (pattern, changes, why) in zip(songs.items(), flaws):
+    bad_id = pattern.format(song_id)
+    server.songs.update({bad_id: {**song, **changes}, song_id: song})
+    if f"/songs/{song_id}" in fetched:
+        lines.append(f'logfill: skipped song "{bad_id}": {why}')
+
+os.remove("log.csv")
+started = time.monotonic()
+run = run_program(stdout=subprocess.PIPE)
+print(f"the largest week, with {len(lines):,} songs skipped: in {time.monotonic() - started:.1f} s")
+assert run.returncode == 0 and run.stdout == "Filled 10,080 of 10,080 slots.\n", run.stdout
+assert pathlib.Path("log.csv").read_bytes() == saved
+assert sorted(run.stderr.splitlines()) == sorted(lines)
+assert all(path in fetched or path.startswith("/songs/bad-") for path in server.paths)
