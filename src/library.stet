@@ -99,8 +99,12 @@ pub fn Library.song(edit self, id: Str) -> Frozen<Song>? {
   claim if succeeds and result is some(song) { song.id == id and song.is_coded_by(@codebook) }
   claim if succeeds and result is none { @skipped.has(id) }
   claim every other, _ in old @skipped { @skipped.has(other) }
-  claim every other, _ in @skipped {
-    (old @skipped).has(other) or other == id and Library.fetch_song failed SkipReason
+  claim every other, noted in @skipped {
+    (old @skipped).get(other) == noted
+      or other == id
+        and any Library.fetch_song(_, asked) failed SkipReason(reason) {
+          asked == id and reason == noted
+        }
   }
 
   if @seen.get(id) is some(song) { return song }
