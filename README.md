@@ -31,21 +31,30 @@ That saves the seven days from `--week` as CSV, with a row for each slot, and pr
 | `tempos`, `voices` | The station's names for its tempo bands and voice types |
 | `sound_codes` | Each code, with its tempo and voice type |
 | `rules` | `max_tempo_run` and `max_voice_run` are the most slots in a row that may share one. `artist_separation` is the fewest slots between two songs by one artist |
-| `max_steps_back` | The limit on going back, for each blocked slot. Reopening one earlier slot is one step, so going back ten slots takes ten. With 0, it never goes back |
+| `max_steps_back` | The limit on going back. Each blocked slot gets the whole of it. Reopening one earlier slot is one step, so going back ten slots takes ten. With 0, it never goes back |
 | `clocks` | Each clock lists an hour's song `slots`, by `minute` and `category`. It can be limited to some `days` and `hours`. An hour follows the first clock that covers it, and has no song slots if none does |
 
 ## The library server
+
+Its API is these two requests.
 
 | Request | Reply |
 |-|-|
 | `GET /songs?category=gold` | `{"songs": ["g1", "g2"]}` |
 | `GET /songs/g1` | `{"title": "Dawn", "artist": "The Owls", "sound_code": "FF"}` |
 
-A song is fetched when its turn first comes, and remembered for the rest of the run. One that gets a 404 or a 410, has no artist, or has no code that the station defined is skipped, with a line on standard error.
+A song is fetched when its turn first comes. Up to 100,000 songs are remembered for the rest of the run, so a blocked slot in a larger category would fetch it again and again.
 
-A proxy's error can look like a song that's missing or has no artist. So if there were any of those, the run ends by asking again for a song that the server did send, and then for each of them. If the server sent none, or any answer has changed, it counts as having failed.
+A song is skipped, with a line on standard error that gives its id and the reason, if:
 
-Apart from waiting on the request limit, a week that can be filled takes about a second. Rules that the library can't meet are slower, since every blocked slot may use the whole limit: at 200 steps, a week of 2,016 slots from 2,100 songs took 47 seconds with a third of its slots blocked. The time grows with the limit, the blocked slots, the songs and the artist separation.
+- its id can't go in a request, as with `""` or `".."`. Nothing is sent for it.
+- it gets a 404 or a 410.
+- its record is bad: the title, artist or sound code is something other than text or null, or all three are there and null. Nothing is converted, so the number 12 isn't the sound code "12".
+- it has no artist, or no code that the station defined.
+
+A proxy's error, or a server that has changed its replies, can look like a song that's missing, has a bad record or has no artist. So if there were any of those, the run ends by asking again for a song that the server did send, which none of those counts as, and then for each of them. The server counts as having failed if it sent no song, doesn't send that one again, or now sends one of the others. A server that fails the same songs twice, while it sends others, passes this check.
+
+Apart from waiting on the request limit, a week that can be filled takes about a second. Rules that the library can't meet are slower, since every blocked slot may use the whole limit: at 200 steps, a week of 2,016 slots from 2,100 songs took 47 seconds with a third of its slots blocked. The time grows with the limit, the blocked slots, the songs and the artist separation. If it's too slow, lower `max_steps_back`.
 
 ## What's proved, and what's tested
 
@@ -61,7 +70,9 @@ The proofs run from the settings in the station file and the server's replies to
 | A slot is only empty if each song of its category was skipped, or would break a rule after the slots that are before it in the saved log | |
 | The slots that are listed as empty are exactly the empty ones. Each has every rule that blocked one of its songs, and no other | The wording of the reason and of the summary's lines, the order of the rules, and that no song is counted twice |
 | Going back from a blocked slot takes no more steps than the station's limit, and can't loop without taking any. A slot is only given up when the limit is used up, or the search finds no earlier slot to blame | That it blames the right slots, and so finds a full log whenever one exists, given enough steps. Small weeks are compared with trying every log. That it spends no step on a song that would fail in the same way as one it has tried |
-| A song is only skipped if the reply said that it's missing, or had no artist or no defined code. One that was missing or had no artist is asked for again before the log is saved, and is still unusable | That this tells an outage from a song that's gone. The retries, and that a song isn't otherwise fetched again while it's remembered |
+| A song is only skipped for an id that can't go in a request, or if the reply said that it's missing, was a bad record, or had no artist or no defined code. The reason that's noted for it is true. A song with a bad record is never played, and no request is made for such an id | Which ids those are. The line on standard error, and that the log is the same as if the song weren't listed |
+| Fetching a song only stops the run if the request failed, or the reply couldn't be read or had none of the three fields | That a reply can be read whatever values its fields hold |
+| If a song was missing, bad or without an artist, then before the log is saved the server has sent a good record with an artist, and after that the song was asked for again and was still one of those three | That this tells an outage from a song that's gone. The retries, and that a song isn't otherwise fetched again while it's remembered |
 | Every request goes through one client, which is given the station's request limit | That the client keeps to it, counting retries |
 | The rules, limits, codes and clocks that are used are the ones in the station file | That a mistake in the file is refused, and the message for it |
 | Saving the log at `--out` is the only change to any file | That a failed or killed run leaves the old log or a whole new one, and the exit codes |
