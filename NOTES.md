@@ -1,7 +1,7 @@
 # Notes
 
 ## Open questions
-- **Should the rules carry over from last week's log?** The spec only names hour and day boundaries, so each week starts afresh. Sunday's last artist can open Monday, and while the library stays the same, so does the log: the example station plays the same 627 of 5,000 gold songs every week.
+None.
 
 ## Rules that must always hold
 1. No more slots in a row share a tempo, or a voice type, than I allowed, even across hours and days.
@@ -13,6 +13,9 @@
 7. A run that fails never leaves me with half a log.
 8. A run never replaces my log with one whose slots are empty because the server was down, or was sending only bad records.
 9. One song's bad record or unusable id costs me only that song, and I'm told which it is and why.
+10. Counted on from last week's log, no new slot breaks the tempo run, voice run or artist separation rule.
+11. In each category, a song that wasn't played last week gets its first turn before any that was.
+12. No run changes last week's log.
 
 ## Other rules
 - An empty slot counts as a slot, since staff fill it by hand. It ends a tempo run and a voice run, and it counts toward an artist's separation.
@@ -20,7 +23,7 @@
 - Going back spends no step on a song that's like one it has tried there in all that was to blame, such as another fast song where the tempo was the trouble.
 - If going back doesn't fill a slot, the earlier choices stay as they were. It stops before the limit if it finds that no change could help. A later slot's going back may still free the slot, which is then filled.
 - An empty slot names every rule that blocked any of its songs, starting with the one that blocked most.
-- Each category has its own rotation, which starts in the server's order. So the same inputs give the same log, and only artist separation keeps a song that's in two categories from repeating soon.
+- Each category has its own rotation, which starts in the server's order unless there's an `--after`. So the same inputs give the same log, and only artist separation keeps a song that's in two categories from repeating soon.
 - Artists' names are compared without regard to case, wide or narrow letters, characters that can't be seen, the style of quotes and dashes, or the kind and number of spaces around their words. Otherwise they have to match, so names that differ by an accent, a missing space, "The" or "feat." are different artists.
 - Sound codes have to match exactly, in case and spacing. A song whose title is null or left out is still played.
 - Every day has 24 hours by the wall clock, even when the clocks change.
@@ -32,5 +35,11 @@
 - An id can't go in a request if it's empty, has a NUL, or could be taken for another path once a server decodes it, as with `..`, `a/../b` or `%2e`.
 - A skipped song only gets its line if its turn came, and the server didn't fail. If the server sent no good record, the failure names the first bad one.
 - A request is tried up to five times after a 429, 502, 503, 504, a timeout or a lost connection. If the server asks for a wait first, the run waits, for as much as a day. Retries count toward the request limit, and each run counts only its own requests.
-- No song is remembered from one run to the next. One that's forgotten during a run is fetched again, and then counts as the server has it at that time.
-- The log replaces any file at `--out`, except the station file. It's for a person with a spreadsheet, so it starts with a byte-order mark, and a cell that could run as a formula gets a ' before it.
+- No song's record is remembered from one run to the next. One that's forgotten during a run is fetched again, and then counts as the server has it at that time.
+- The log replaces any file at `--out`, except the station file and last week's log. It's for a person with a spreadsheet, so it starts with a byte-order mark, and a cell that could run as a formula gets a ' before it.
+- With `--after`, the rows of last week's log count as the slots just before the new week, under today's station file. They may break the rules themselves. Going back never reaches into them, and they cause no request.
+- A row of last week's log counts as it's written. A blank artist matches nobody. A blank code ends both runs, and so does one that the station doesn't define, which gets a line on standard error. A code of only spaces gets no line.
+- After last week's log, a rotation starts with the songs that weren't played, from just after the bookmark, and then has those that were, earliest last play first. A row with no id is no song, even if the server lists the id "".
+- A row of last week's log that's shorter than the heading has empty cells for the rest, and cells past the heading's end are ignored, as a spreadsheet would have it. The heading is the first row that isn't empty.
+- Headings, ids, categories, dates and times in last week's log have to match exactly, in case and spacing. A year has four digits. A time's seconds needn't be 00, and count toward the order of the rows.
+- A cell of last week's log only loses a ' if it's just what the log would have written for the text without it. So `'-M-` is -M-, but `'007` stays as it is.
