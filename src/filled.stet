@@ -1,4 +1,5 @@
 // A log, with a report on each of its empty slots that can't be missing, stale or untrue.
+import ./last_week { LastWeek, Row }
 import ./program_log { ProgramLog, Rule, Rules, breaks }
 import ./songs { Song }
 
@@ -24,15 +25,18 @@ pub type Filled {
     every earlier in 0..later { @gaps[earlier].at < @gaps[later].at }
   }
   claim @gaps.size == @log.slots.count(slot => slot is none)
+  claim every method { identical(@log.last_week, old @log.last_week) }
   // Each report is true of the slots that are before it now, whatever was changed on the way.
   claim every gap in @gaps {
-    gap.is_true_of(@tried[gap.at], @log.slots[..gap.at], @log.rules)
+    gap.is_true_of(@tried[gap.at], @log.last_week.rows, @log.slots[..gap.at], @log.rules)
   }
 
-pub fn Filled.new(rules: Rules) -> Filled {
-  claim result.log.rules == rules and result.log.slots.is_empty()
+pub fn Filled.new(rules: Rules, last_week: Frozen<LastWeek>) -> Filled {
+  claim result.log.rules == rules
+    and identical(result.log.last_week, last_week)
+    and result.log.slots.is_empty()
 
-  Filled { log: ProgramLog(rules), gaps: [], tried: proof_only([]) }
+  Filled { log: ProgramLog(rules, last_week), gaps: [], tried: proof_only([]) }
 }
 
 // Puts the song in the next slot, unless that would break a rule.
@@ -69,7 +73,8 @@ pub fn Filled.remove_last(edit self) {
 
 fn gap_after(log: ProgramLog, blocked: [Frozen<Song>]) -> Gap {
   proved require every song in blocked { not log.fits(song.value) }
-  claim result.at == log.slots.size and result.is_true_of(blocked, log.slots, log.rules)
+  claim result.at == log.slots.size
+    and result.is_true_of(blocked, log.last_week.rows, log.slots, log.rules)
 
   var ruled_out = List<(Rule, Int)>()
   for rule in Rule.all {
@@ -86,18 +91,19 @@ fn gap_after(log: ProgramLog, blocked: [Frozen<Song>]) -> Gap {
 pub spec fn Gap.is_true_of(
   self,
   tried: [Frozen<Song>],
+  rows: [Row],
   earlier: [Frozen<Song>?],
   rules: Rules,
 ) -> Bool {
   @usable_songs == tried.size
     and (every song in tried {
-      any rule: Rule { breaks(rule, rules, earlier, song.value) }
+      any rule: Rule { breaks(rule, rules, rows, earlier, song.value) }
     })
     and (every (rule, count) in @ruled_out {
-      count > 0 and count == tried.count(song => breaks(rule, rules, earlier, song.value))
+      count > 0 and count == tried.count(song => breaks(rule, rules, rows, earlier, song.value))
     })
     and every rule: Rule {
-      if any song in tried { breaks(rule, rules, earlier, song.value) } {
+      if any song in tried { breaks(rule, rules, rows, earlier, song.value) } {
         any (named, _) in @ruled_out { named == rule }
       }
     }

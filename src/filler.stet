@@ -8,6 +8,7 @@
 import ./catalog { Catalog }
 import ./clocks { Category }
 import ./filled { Filled }
+import ./last_week { LastWeek }
 import ./program_log { Cause, Rule, Rules }
 import ./rotation { Rotation }
 import ./songs { Song }
@@ -17,6 +18,7 @@ import ./station { StepLimit }
 // What there is to fill, and with what.
 pub data Job {
   rules: Rules,
+  last_week: Frozen<LastWeek>,
   max_steps_back: StepLimit,  // for each blocked slot
   slots: List<Category>,
   song_ids: Map<Category, List<Text>>,  // has every slot's category
@@ -47,6 +49,7 @@ type Filler {
   given_up: Set<Int> = Set(),  // slots that may stay empty
 }
   claim @filled.log.rules == @job.rules and @filled.log.slots.size <= @job.slots.size
+  claim identical(@filled.log.last_week, @job.last_week)
   claim every category, rotation in @rotations {
     every id: Text { rotation.has(id) == @job.lists(category, id) }
   }
@@ -66,6 +69,7 @@ pub fn fill<C: Catalog + Owned>(job: Job, edit catalog: C) -> Filled {
     result.log.rules == job.rules and result.log.slots.size == job.slots.size
   }
 
+  claim if succeeds { identical(result.log.last_week, job.last_week) }
   claim if succeeds {
     job.is_met_by(result, catalog) and catalog.follows(old catalog)
   }
@@ -89,7 +93,7 @@ fn Filler.new(job: Job) -> Filler {
   for category, ids in job.song_ids { rotations[category] = Rotation(ids) }
   Filler {
     job,
-    filled: Filled(job.rules),
+    filled: Filled(job.rules, job.last_week),
     rotations,
     attempts: List.filled(job.slots.size, Attempt {}),
   }

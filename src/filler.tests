@@ -2,13 +2,20 @@ import random
 import ./filled { Gap }
 import ./program_log { Rule }
 import ./samples {
-  Artist, SmallRules, SmallSong, is_broken, obeys, rules_of, sample_codes, song_of,
+  Artist, SmallRows, SmallRules, SmallSong, hand_filled, is_broken, obeys, rules_of, sample_codes,
+  song_of,
 }
 
 // Each slot is given as the ids of its category's songs, which are also that category's name.
-fn job_of(rules: Rules, slots: [Text], max_steps_back: Int = 100) -> Job {
+fn job_of(rules: Rules, slots: [Text], max_steps_back: Int = 100, after: Str = "") -> Job {
   song_ids = Map<Category, List<Text>>.of(slots, slot => (slot, ids_in(slot)))
-  Job { rules, max_steps_back, slots: slots.map(slot => slot), song_ids }
+  Job {
+    rules,
+    last_week: hand_filled(after),
+    max_steps_back,
+    slots: slots.map(slot => slot),
+    song_ids,
+  }
 }
 
 fn ids_in(category: Str) -> List<Text> {
@@ -148,12 +155,39 @@ test "a slot that was given up is filled if a later change frees it" {
   expect filled.summary() == "Bsi Cfm Gfm Asi" and filled.gaps == []
 }
 
+// ## After last week
+
+test "a slot that last week blocks is left empty and reported, with no step back" {
+  var catalog = SampleCatalog {}
+  job = job_of(rules_of(separation: 2), ["Bfm Cfm", "Afm", "Afm"], after: "Afm")
+  filled = fill(job, edit catalog)
+  expect filled.summary() == "Bfm - Afm" and not catalog.asked.has("Cfm")
+  expect filled.gaps == [Gap { at: 1, usable_songs: 1, ruled_out: [(:artist_separation, 1)] }]
+}
+
+test "going back changes only the new part of a run that began last week" {
+  rules = rules_of(tempo: 3)
+  expect fill_sample(job_of(rules, ["Cfm Dsm", "Efm"], max_steps_back: 1, after: "Afm Bfm"))
+      .summary()
+    == "Dsm Efm"
+  expect fill_sample(job_of(rules, ["Cfm", "Efm"], after: "Afm Bfm")).summary() == "Cfm -"
+  expect fill_sample(job_of(rules, ["Dfm", "Efm"], after: "Afm Bfm Cfm")).summary() == "- Efm"
+}
+
 // ## Generated jobs
 
 type SmallCategory = List<SmallSong> where it.size <= 4
 type SmallSlot = Int where 0 <= it <= 3
 type SmallSlots = List<SmallSlot> where it.size <= 12
-data SmallJob { rules: SmallRules, categories: [SmallCategory; 4], slots: SmallSlots }
+
+data SmallJob {
+  rules: SmallRules,
+  rows: SmallRows,
+  categories: [SmallCategory; 4],
+  slots: SmallSlots,
+}
+
+fn SmallJob.after(self) -> List<Text> { @rows.map(row => row.id()) }
 
 fn SmallJob.job(self, max_steps_back: Int) -> Job {
   names = @categories.map(songs => if songs.is_empty() {
@@ -162,14 +196,14 @@ fn SmallJob.job(self, max_steps_back: Int) -> Job {
     songs.map(song => song.id()).join(" ")
   })
 
-  job_of(@rules, @slots.map(slot => names[slot]), max_steps_back)
+  job_of(@rules, @slots.map(slot => names[slot]), max_steps_back, @after().join(" "))
 }
 
 // Expects that the log obeys the rules, that each song is from its slot's category, and that each
 // empty slot is reported truthfully and has no song that would fit.
-fn expect_sound(job: Job, filled: Filled) {
+fn expect_sound(job: Job, filled: Filled, after: [Text]) {
   ids = filled.ids()
-  expect ids.size == job.slots.size and obeys(job.rules, ids)
+  expect ids.size == job.slots.size and obeys(job.rules, ids, after)
 
   var gaps = List<Gap>()
   for at, id in ids {
@@ -180,9 +214,9 @@ fn expect_sound(job: Job, filled: Filled) {
     }
 
     logs = candidates.map(candidate => ids[..at] + [candidate])
-    expect not logs.any(log => obeys(job.rules, log))
+    expect not logs.any(log => obeys(job.rules, log, after))
     ruled_out = Rule.all
-      .map(rule => (rule, logs.count(log => is_broken(rule, job.rules, log))))
+      .map(rule => (rule, logs.count(log => is_broken(rule, job.rules, log, after))))
       .filter(((_, count)) => count > 0)
       .sorted_by(((_, count)) => -count)
     gaps.push(Gap { at, usable_songs: candidates.size, ruled_out })
@@ -196,14 +230,14 @@ test "any log obeys the rules, and reports just its empty slots" (
   max_steps_back: u8,
 ) {
   job = small.job(max_steps_back)
-  expect_sound(job, fill_sample(job))
+  expect_sound(job, fill_sample(job), small.after())
 }
 
 // Tries every way to fill the rest of the log.
-fn can_be_finished(job: Job, ids: [Text]) -> Bool {
-  if not obeys(job.rules, ids) { return false }
+fn can_be_finished(job: Job, ids: [Text], after: [Text]) -> Bool {
+  if not obeys(job.rules, ids, after) { return false }
   next = job.slots.get(ids.size) else return true
-  ids_in(next).any(id => can_be_finished(job, ids + [id]))
+  ids_in(next).any(id => can_be_finished(job, ids + [id], after))
 }
 
 test "with no limit, a log is full whenever a full one exists" (seed: u32) {
@@ -213,13 +247,16 @@ test "with no limit, a log is full whenever a full one exists" (seed: u32) {
     rules = rules_of(tempo: 1 + rng.below(3), voice: 1 + rng.below(3), separation: rng.below(4))
     categories = List.filled_by(4, _ => List.filled_by(3, _ => random_id(edit rng)).join(" "))
     slots = List.filled_by(9, _ => categories[rng.below(4)])
-    job = job_of(rules, slots, max_steps_back: Int.max_value())
-    filled = fill_sample(job)
-    expect_sound(job, filled)
-    expect filled.gaps.is_empty() == can_be_finished(job, [])
+    rows = List.filled_by(1 + rng.below(4), _ => random_id(edit rng))
+    for after in [rows[..0], rows[..]] {
+      job = job_of(rules, slots, max_steps_back: Int.max_value(), after.join(" "))
+      filled = fill_sample(job)
+      expect_sound(job, filled, after)
+      expect filled.gaps.is_empty() == can_be_finished(job, [], after)
 
-    limited = Job { ..job, max_steps_back: rng.below(12) }
-    expect_sound(limited, fill_sample(limited))
+      limited = Job { ..job, max_steps_back: rng.below(12) }
+      expect_sound(limited, fill_sample(limited), after)
+    }
   }
 }
 

@@ -9,6 +9,7 @@ import web
 import ./clocks { Category, Slot, WeekStart }
 import ./filled { Filled }
 import ./filler { Job }
+import ./last_week { LastWeek }
 import ./library { Library }
 import ./report
 import ./songs { Song }
@@ -94,6 +95,7 @@ fn fill_week(setup: Station, slots: [Slot], edit songs: Library) -> Filled {
 
   job = Job {
     rules: setup.rules,
+    last_week: LastWeek([]),
     max_steps_back: setup.max_steps_back,
     slots: slots.map(slot => slot.category),
     song_ids,

@@ -1,6 +1,8 @@
 // A program log that can't break the station's rules. It's one list of slots for the whole week, so
-// the rules know nothing of hours or days.
+// the rules know nothing of hours or days. They count on from last week's rows, which may break
+// them and are never changed.
 import json { Json }
+import ./last_week { LastWeek, Row }
 import ./songs { Song }
 import ./sound_codes { Codebook, Sound }
 
@@ -35,22 +37,28 @@ pub data Cause { at: Int, rule: Rule }
 type Aspect = tempo | voice
 
 // A slot that's none was left empty.
-pub type ProgramLog { pub readonly rules: Rules, pub readonly slots: List<Frozen<Song>?> }
-  claim has_no_long_run(@slots, :tempo, @rules.max_tempo_run)
-  claim has_no_long_run(@slots, :voice, @rules.max_voice_run)
-  claim keeps_artists_apart(@slots, @rules.artist_separation)
+pub type ProgramLog {
+  pub readonly rules: Rules,
+  pub readonly last_week: Frozen<LastWeek>,
+  pub readonly slots: List<Frozen<Song>?>,
+}
+  claim has_no_long_run(@last_week.rows, @slots, :tempo, @rules.max_tempo_run)
+  claim has_no_long_run(@last_week.rows, @slots, :voice, @rules.max_voice_run)
+  claim keeps_artists_apart(@last_week.rows, @slots, @rules.artist_separation)
 
-pub fn ProgramLog.new(rules: Rules) -> ProgramLog { ProgramLog { rules, slots: [] } }
+pub fn ProgramLog.new(rules: Rules, last_week: Frozen<LastWeek>) -> ProgramLog {
+  ProgramLog { rules, last_week, slots: [] }
+}
 
 // Returns true if the song would break the rule in the next slot. It only looks as far back as the
 // rule reaches.
 pub fn ProgramLog.would_break(self, rule: Rule, song: Song) -> Bool {
-  claim result == breaks(rule, @rules, @slots, song)
+  claim result == breaks(rule, @rules, @last_week.rows, @slots, song)
 
   match rule {
-    :tempo_run => ends_with_run(@slots, :tempo, song, @rules.max_tempo_run)
-    :voice_run => ends_with_run(@slots, :voice, song, @rules.max_voice_run)
-    :artist_separation => @recent_play(song) is not none
+    :tempo_run => @ends_with_run(:tempo, song, @rules.max_tempo_run)
+    :voice_run => @ends_with_run(:voice, song, @rules.max_voice_run)
+    :artist_separation => @is_too_soon_after_last_week(song) or @recent_play(song) is not none
   }
 }
 
@@ -77,14 +85,17 @@ pub fn ProgramLog.add_empty(edit self) { @slots.push(none) }
 pub fn ProgramLog.remove_last(edit self) { _ = @slots.pop() }
 
 // Returns causes that are enough to keep the song out of the next slot, or an empty list if it
-// fits. It won't fit until one of them changes.
+// fits. It won't fit until one of them changes. Last week's rows can't change, so they're left out,
+// and the list is empty too if they're enough by themselves.
 pub fn ProgramLog.causes_against(self, song: Song) -> List<Cause> {
-  claim result.is_empty() == @fits(song)
+  claim result.is_empty()
+    == (@fits(song) or @slots.is_empty() or @is_too_soon_after_last_week(song))
   claim every cause in result { 0 <= cause.at < @slots.size }
   claim every cause in result {
     @slots[cause.at] is some(played) and cause.rule.treats_alike(played.value, song)
   }
 
+  if @is_too_soon_after_last_week(song) { return [] }
   if @recent_play(song) is some(at) { return [Cause { at, rule: :artist_separation }] }
 
   (rule, run_length) = if @would_break(:tempo_run, song) {
@@ -95,7 +106,7 @@ pub fn ProgramLog.causes_against(self, song: Song) -> List<Cause> {
     return []
   }
 
-  List.filled_by(run_length, back => Cause { at: @slots.size - 1 - back, rule })
+  List.filled_by(min(run_length, @slots.size), back => Cause { at: @slots.size - 1 - back, rule })
 }
 
 // Returns the slot where the song's artist played too recently for the song to go next.
@@ -107,22 +118,37 @@ fn ProgramLog.recent_play(self, song: Song) -> Int? {
   none
 }
 
-// Returns true if each of the last `length` slots sounds like the song.
-fn ends_with_run(slots: [Frozen<Song>?], aspect: Aspect, song: Song, length: RunLimit) -> Bool {
-  claim result == (counted_run(slots, aspect, song) >= length)
+fn ProgramLog.is_too_soon_after_last_week(self, song: Song) -> Bool {
+  reach = @rules.artist_separation - @slots.size
+  reach > 0
+    and not song.artist_key.is_empty()
+    and @last_week.rows.last_items(reach).any(row => row.artist_key == song.artist_key)
+}
 
-  if slots.size < length { return false }
-  for at in reverse slots.size - length..slots.size {
-    played = slots[at] else return false
-    is_alike = match aspect {
-      :tempo => played.sound.tempo == song.sound.tempo
-      :voice => played.sound.voice == song.sound.voice
+// Returns true if each of the last `length` slots sounds like the song, counting last week's.
+fn ProgramLog.ends_with_run(self, aspect: Aspect, song: Song, length: RunLimit) -> Bool {
+  claim result == (counted_run(@last_week.rows, @slots, aspect, song) >= length)
+
+  rows = @last_week.rows
+  if rows.size + @slots.size < length { return false }
+  for at in reverse @slots.size - length..@slots.size {
+    is_alike = if at >= 0 {
+      @slots[at] is some(played) and aspect.is_shared(played.sound, song.sound)
+    } else {
+      rows[rows.size + at].sound is some(sound) and aspect.is_shared(sound, song.sound)
     }
 
     if not is_alike { return false }
   }
 
   true
+}
+
+fn Aspect.is_shared(self, sound: Sound, other: Sound) -> Bool {
+  match self {
+    :tempo => sound.tempo == other.tempo
+    :voice => sound.voice == other.voice
+  }
 }
 
 // ## What a listener must never hear
@@ -167,57 +193,88 @@ spec fn defined_sound(slot: Frozen<Song>?, codes: Codebook) -> Sound? {
 }
 
 // ## The rules, as the claims state them
+//
+// Last week's rows come just before slot 0, so the last of them is at position -1.
 
-// The song would break the rule if it came next after these slots, counting from their start.
-pub spec fn breaks(rule: Rule, rules: Rules, slots: [Frozen<Song>?], song: Song) -> Bool {
+// The song would break the rule if it came next after these rows and slots, counting from their
+// start.
+pub spec fn breaks(
+  rule: Rule,
+  rules: Rules,
+  rows: [Row],
+  slots: [Frozen<Song>?],
+  song: Song,
+) -> Bool {
   match rule {
-    :tempo_run => counted_run(slots, :tempo, song) + 1 > rules.max_tempo_run
-    :voice_run => counted_run(slots, :voice, song) + 1 > rules.max_voice_run
-    :artist_separation => any at in 0..slots.size {
-      is_by_artist_of(slots[at], song) and slots.size - at - 1 < rules.artist_separation
+    :tempo_run => counted_run(rows, slots, :tempo, song) + 1 > rules.max_tempo_run
+    :voice_run => counted_run(rows, slots, :voice, song) + 1 > rules.max_voice_run
+    :artist_separation => any at in -rows.size..slots.size {
+      is_by_artist_of(rows, slots, at, song) and slots.size - at - 1 < rules.artist_separation
     }
   }
 }
 
-spec fn sounds_like(slot: Frozen<Song>?, aspect: Aspect, song: Song) -> Bool {
-  slot is some(played) and match aspect {
-    :tempo => played.sound.tempo == song.sound.tempo
-    :voice => played.sound.voice == song.sound.voice
+spec fn sound_at(rows: [Row], slots: [Frozen<Song>?], at: Int) -> Sound? {
+  if at < 0 { return (try rows.get(rows.size + at)).sound }
+  (try try slots.get(at)).sound
+}
+
+spec fn sounds_like(sound: Sound?, aspect: Aspect, song: Song) -> Bool {
+  sound is some(heard) and match aspect {
+    :tempo => heard.tempo == song.sound.tempo
+    :voice => heard.voice == song.sound.voice
   }
 }
 
-spec fn is_by_artist_of(slot: Frozen<Song>?, song: Song) -> Bool {
-  slot is some(played) and played.artist_key == song.artist_key
-}
-
-// Counts through the whole log from its start. Each slot that sounds like the song adds one, and
-// any other slot sets the count back to zero.
-spec fn counted_run(slots: [Frozen<Song>?], aspect: Aspect, song: Song) -> Int {
-  claim 0 <= result <= slots.size
-  claim every at in slots.size - result..slots.size { sounds_like(slots[at], aspect, song) }
-  claim result == slots.size or not sounds_like(slots[slots.size - result - 1], aspect, song)
-
-  last = slots.last() else return 0
-  if sounds_like(last, aspect, song) {
-    counted_run(slots[..slots.size - 1], aspect, song) + 1
+spec fn is_by_artist_of(rows: [Row], slots: [Frozen<Song>?], at: Int, song: Song) -> Bool {
+  if at < 0 {
+    rows.get(rows.size + at) is some(row)
+      and row.artist_key != ""
+      and row.artist_key == song.artist_key
   } else {
-    0
+    slots.get(at) is some(some(played)) and played.artist_key == song.artist_key
   }
 }
 
-// No song comes straight after `limit` others that sound like it.
-spec fn has_no_long_run(slots: [Frozen<Song>?], aspect: Aspect, limit: RunLimit) -> Bool {
-  every last in limit..slots.size {
+// Counts through the whole log from last week's start. Each slot that sounds like the song adds
+// one, and any other slot sets the count back to zero.
+spec fn counted_run(rows: [Row], slots: [Frozen<Song>?], aspect: Aspect, song: Song) -> Int {
+  claim 0 <= result <= rows.size + slots.size
+  claim every at in slots.size - result..slots.size {
+    sounds_like(sound_at(rows, slots, at), aspect, song)
+  }
+
+  claim not sounds_like(sound_at(rows, slots, slots.size - result - 1), aspect, song)
+  decreases rows.size + slots.size
+
+  if not sounds_like(sound_at(rows, slots, slots.size - 1), aspect, song) { return 0 }
+  if slots.is_empty() {
+    counted_run(rows[..rows.size - 1], slots, aspect, song) + 1
+  } else {
+    counted_run(rows, slots[..slots.size - 1], aspect, song) + 1
+  }
+}
+
+// No new song comes straight after `limit` others that sound like it.
+spec fn has_no_long_run(
+  rows: [Row],
+  slots: [Frozen<Song>?],
+  aspect: Aspect,
+  limit: RunLimit,
+) -> Bool {
+  every last in 0..slots.size {
     if slots[last] is some(song) {
-      any at in last - limit..last { not sounds_like(slots[at], aspect, song.value) }
+      any at in last - limit..last {
+        not sounds_like(sound_at(rows, slots, at), aspect, song.value)
+      }
     }
   }
 }
 
-spec fn keeps_artists_apart(slots: [Frozen<Song>?], separation: Int) -> Bool {
+spec fn keeps_artists_apart(rows: [Row], slots: [Frozen<Song>?], separation: Int) -> Bool {
   every later in 0..slots.size {
-    every earlier in 0..later {
-      if slots[later] is some(song) and is_by_artist_of(slots[earlier], song.value) {
+    every earlier in -rows.size..later {
+      if slots[later] is some(song) and is_by_artist_of(rows, slots, earlier, song.value) {
         later - earlier - 1 >= separation
       }
     }

@@ -1,5 +1,5 @@
 import time
-import ./samples { rules_of, sample_codes, song_of }
+import ./samples { hand_filled, rules_of, sample_codes, song_of }
 import ./songs { Song }
 
 fn monday_slots(count: Int) -> List<Slot> {
@@ -8,7 +8,7 @@ fn monday_slots(count: Int) -> List<Slot> {
 }
 
 test "the log has a row for each slot, and says why one is empty" {
-  var filled = Filled(rules_of(tempo: 1))
+  var filled = Filled(rules_of(tempo: 1), hand_filled(""))
   expect filled.try_add(song_of("Afm"))
   filled.leave_empty([song_of("Bfm")])
   expect log_csv(monday_slots(2), filled).split_text("\r\n").list() == [
@@ -20,7 +20,7 @@ test "the log has a row for each slot, and says why one is empty" {
 }
 
 test "a title can't add a row or run as a formula" {
-  var filled = Filled(rules_of())
+  var filled = Filled(rules_of(), hand_filled(""))
   song = Song("1", "=1+1", "Earth, \"Wind\"\n& Fire", "fm", sample_codes) else panic("fm is a code")
   expect filled.try_add(Frozen.of(song))
   rows = csv.rows(log_csv(monday_slots(1), filled).trim_prefix("\u{feff}"), ',')
@@ -40,7 +40,7 @@ test "the summary lists each empty slot with its rules" {
 }
 
 test "a slot that all three rules blocked names them all" {
-  var filled = Filled(rules_of(tempo: 1, voice: 1, separation: 1))
+  var filled = Filled(rules_of(tempo: 1, voice: 1, separation: 1), hand_filled(""))
   expect filled.try_add(song_of("Afm"))
   filled.leave_empty(["Afm", "Asm", "Asi"].map(id => song_of(id)))
   expect reason_for(filled.gaps[0])
