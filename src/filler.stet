@@ -90,7 +90,10 @@ fn Filler.new(job: Job) -> Filler {
   claim identical(result.job, job) and result.next_slot() == 0
 
   var rotations = Map<Category, Rotation>()
-  for category, ids in job.song_ids { rotations[category] = Rotation(ids) }
+  for category, ids in job.song_ids {
+    rotations[category] = Rotation(job.last_week.starting_order(category, ids))
+  }
+
   Filler {
     job,
     filled: Filled(job.rules, job.last_week),

@@ -1,5 +1,6 @@
 import random
 import ./filled { Gap }
+import ./last_week { Row }
 import ./program_log { Rule }
 import ./samples {
   Artist, SmallRows, SmallRules, SmallSong, hand_filled, is_broken, obeys, rules_of, sample_codes,
@@ -231,6 +232,31 @@ test "any log obeys the rules, and reports just its empty slots" (
 ) {
   job = small.job(max_steps_back)
   expect_sound(job, fill_sample(job), small.after())
+}
+
+test "a song that wasn't played last week gets its first turn before any that was" (
+  small: SmallJob,
+  played: List<SmallSong>,
+  max_steps_back: u8,
+) {
+  // Each category gets its own ids, so that a look-up shows whose turn it was.
+  plain = small.job(max_steps_back)
+  var song_ids = Map<Category, List<Text>>(), rows = List<Row>()
+  for category, ids in plain.song_ids {
+    song_ids[category] = Set.of(ids.map(id => "{id} in {category}")).keys()
+    for song in played.last_items(3) {
+      id = "{song.id()} in {category}"
+      rows.push(Row(category, id, artist: id[..1], sound_code: id[1..3], sample_codes))
+    }
+  }
+
+  var catalog = SampleCatalog {}
+  _ = fill(Job { ..plain, song_ids, last_week: LastWeek(rows) }, edit catalog)
+  for _, ids in song_ids {
+    rested = ids.filter(id => not rows.any(row => row.song_id == id))
+    first_turns = Set.of(catalog.asked.filter(id => ids.has(id))).keys()
+    expect first_turns.first_items(rested.size).all(id => rested.has(id))
+  }
 }
 
 // Tries every way to fill the rest of the log.

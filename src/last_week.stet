@@ -39,11 +39,35 @@ pub spec fn Row.is_coded_by(self, codebook: Codebook) -> Bool {
 }
 
 // The rows are in on-air order. With no rows, the new week starts afresh.
-pub type LastWeek { pub readonly rows: List<Row> }
+pub type LastWeek {
+  pub readonly rows: List<Row>,
+  last_plays: Map<Text, Size>,  // the position of each song's last row, by id
+}
 
 // It's frozen since the search copies its log.
 pub fn LastWeek.new(take rows: List<Row>) -> Frozen<LastWeek> {
   claim result.rows == rows
 
-  Frozen.of(LastWeek { rows })
+  var last_plays = Map<Text, Size>()
+  for at, row in rows {
+    if not row.song_id.is_empty() { last_plays[row.song_id] = at }
+  }
+
+  Frozen.of(LastWeek { rows, last_plays })
+}
+
+// Puts a category's ids in the order that its rotation starts in. The songs that weren't played go
+// first, from just after the bookmark, and then the others by their last play.
+pub fn LastWeek.starting_order(self, category: Str, ids: [Text]) -> List<Text> {
+  start = if @bookmark(category, ids) is some(at) { at + 1 } else { 0 }
+
+  // The sort is stable, so it leaves the songs that weren't played in this order.
+  (ids[start..] + ids[..start]).sorted_by(id => @last_plays.get(id) else -1)
+}
+
+// Returns the position in `ids` of the song in the category's last row that has one of them.
+fn LastWeek.bookmark(self, category: Str, ids: [Text]) -> Int? {
+  played = Set.of(ids.filter(id => @last_plays.has(id)))
+  row = try @rows.last_where(row => row.category == category and played.has(row.song_id))
+  ids.find(row.song_id)
 }
