@@ -1,4 +1,4 @@
-// logfill STATION --week DATE --out FILE
+// logfill STATION --week DATE --out FILE [--after LOG]
 //
 // Fills the song slots of a week's program log from the library server at LIBRARY_URL.
 import cli
@@ -11,6 +11,7 @@ import ./filled { Filled }
 import ./filler { Job }
 import ./last_week { LastWeek }
 import ./library { Library }
+import ./log_reader
 import ./report
 import ./songs { Song }
 import ./station { Station }
@@ -20,9 +21,12 @@ data Options {
   station: cli.File,  // a JSON file with the sound codes, rules and clocks
   week: WeekStart,    // the first of the seven days, such as 2027-01-11
   out: cli.File,      // where to save the log, as CSV
+  after: cli.File?,   // last week's log, to carry its rules and rotations over
 }
 
-Options is cli.Cli { station as "STATION", week as "--week DATE" }
+Options is cli.Cli {
+  station as "STATION", week as "--week DATE", after as "--after LOG"
+}
 
 // The ways that a run can fail. Each one holds the message for the user.
 type Failure = bad_input(Text) | library_failed(Text) | write_failed(Text)
@@ -59,6 +63,23 @@ fn read_station(options: Options) -> Station {
   station.parse(contents) catch e { fail Failure.bad_input("in the station file, {e.message}") }
 }
 
+fn read_last_week(options: Options, setup: Station) -> Frozen<LastWeek> {
+  file = options.after else return LastWeek([])
+  contents = io.read(file.path()) catch e { fail Failure.bad_input("{e}") }
+  is_overwritten = io.is_same_file(file.path(), options.out.path()) catch e {
+    fail Failure.bad_input("{e}")
+  }
+
+  if is_overwritten { fail Failure.bad_input("--out is last week's log") }
+
+  reading = log_reader.parse(contents, options.week, setup.codebook) catch e {
+    fail Failure.bad_input("in last week's log, {e.message}")
+  }
+
+  for code, row in reading.undefined_codes { Log.line(line_for(report.undefined_code(code, row))) }
+  reading.last_week
+}
+
 fn library_site() -> web.Site {
   setting = settings.url("LIBRARY_URL") catch e { fail Failure.bad_input("{e}") }
   url = setting else fail Failure.bad_input("LIBRARY_URL isn't set")
@@ -67,7 +88,12 @@ fn library_site() -> web.Site {
   }
 }
 
-fn fill_week(setup: Station, slots: [Slot], edit songs: Library) -> Filled {
+fn fill_week(
+  setup: Station,
+  last_week: Frozen<LastWeek>,
+  slots: [Slot],
+  edit songs: Library,
+) -> Filled {
   claim if succeeds {
     result.log.rules == setup.rules and result.log.slots.size == slots.size
   }
@@ -95,7 +121,7 @@ fn fill_week(setup: Station, slots: [Slot], edit songs: Library) -> Filled {
 
   job = Job {
     rules: setup.rules,
-    last_week: LastWeek([]),
+    last_week,
     max_steps_back: setup.max_steps_back,
     slots: slots.map(slot => slot.category),
     song_ids,
@@ -114,7 +140,7 @@ fn run(options: Options) -> Bool {
   // It's the log of the week that was asked for, by this station's clocks, rules and sound codes.
   claim before io.save(path, text) {
     path == options.out.path() and any read_station returned setup {
-      any fill_week(_, slots, songs) returned filled {
+      any fill_week(_, _, slots, songs) returned filled {
         clocks.is_week_of(slots, setup.clocks, options.week)
           and filled.log.rules == setup.rules
           and identical(songs.codebook, setup.codebook)
@@ -125,7 +151,7 @@ fn run(options: Options) -> Bool {
 
   // The week is filled once, with the settings that were read.
   claim fill_week.calls.size <= 1 and read_station.calls.size <= 1
-  claim before fill_week(given, _, _) {
+  claim before fill_week(given, _, _, _) {
     last read_station returned setup and identical(given, setup)
   }
 
@@ -136,16 +162,20 @@ fn run(options: Options) -> Bool {
 
   // What's printed and returned is about the log that was saved.
   claim if succeeds {
-    io.save returned _ and any fill_week(_, slots, _) returned filled {
+    io.save returned _ and any fill_week(_, _, slots, _) returned filled {
       io.printed() == report.summary(slots, filled.gaps)
         and result == every slot in filled.log.slots { slot is not none }
     }
   }
 
   setup = read_station(options)
+  last_week = read_last_week(options, setup)
   slots = clocks.week_slots(setup.clocks, options.week)
   var songs = Library(library_site(), setup.request_limit, setup.codebook)
-  filled = fill_week(setup, slots, edit songs) catch e { fail Failure.library_failed(e.message) }
+  filled = fill_week(setup, last_week, slots, edit songs) catch e {
+    fail Failure.library_failed(e.message)
+  }
+
   for id, reason in songs.skipped { Log.line(line_for(report.skipped_song(id, reason))) }
 
   io.save(options.out.path(), report.log_csv(slots, filled)) catch e {

@@ -1,4 +1,5 @@
 // These tests run the real main against a fake library server, on a simulated machine.
+import csv
 import json
 import server/scenarios {
   Behavior, CommandResult, FakeResponse, PeerRequest, Peers, check_all_or_nothing, check_concurrent,
@@ -103,7 +104,7 @@ fn saved_rows() -> List<Text> {
   saved.lines()[1..].map(line => copy line)
 }
 
-fn saved_ids() -> List<Text> { saved_rows().map(row => copy row.split(',').list()[4]) }
+fn saved_ids() -> List<Text> { saved_rows().map(row => csv.rows(row, ',')[0][4]) }
 
 const changed_monday: List<Text> = [
   "2027-01-11,mon,23:55,aFF+bSM,bSM,Song bSM,b,SM,slow,male,",
@@ -458,5 +459,172 @@ test "an id that can't go in a request is no sign that the server is up" {
     // Here the only song that it sent is skipped too, for its sound code.
     list_songs("gold", ["", "x", "cXX"])
     expect run_command(command).exit_code == 1
+  })
+}
+
+// ## Going on from last week's log
+
+const next_week = "station.json --week 2027-01-11 --after last.csv --out log.csv"
+const log_heading = "date,day,time,category,song_id,title,artist,sound_code,tempo,voice,why_empty"
+
+// Each has its artist and its sound code.
+const birds: Map<Text, (Text, Text)> = Map.of_pairs([
+  ("a", ("The Owls", "FF")),
+  ("b", ("The Larks", "SM")),
+  ("c", ("The Wrens", "FF")),
+  ("d", ("The Jays", "SM")),
+  ("e", ("The Crows", "FF")),
+])
+
+fn set_song(id: Str, artist: Str, code: Str) {
+  Peers.script(id, [json.object().text("artist", artist).text("sound_code", code).finish()])
+}
+
+// There are three slots of gold, which lists a to e.
+fn with_birds(scene: fn()) {
+  with_station_file(gold_station, () => {
+    list_songs("gold", birds.keys())
+    for id, (artist, code) in birds { set_song(id, artist, code) }
+    scene()
+  })
+}
+
+// These return a row from its category to its sound code.
+fn played(id: Str) -> Text { "gold,{id},,{birds[id].0},{birds[id].1}" }
+
+fn by_hand(artist: Str, code: Str) -> Text { "gold,,,{artist},{code}" }
+
+// Saves these rows as Sunday's, and returns the file's text.
+fn write_last_week(rows: [Text]) -> Text {
+  var text = "\u{feff}{log_heading}\r\n"
+  for at, row in rows { text.add("2027-01-10,sun,23:{at.zero_pad(2)},{row},,,\r\n") }
+  write_file("last.csv", text)
+  text
+}
+
+fn expect_next_week(ids: Str) {
+  expect run_command(next_week) == CommandResult { stdout: all_filled }
+  expect saved_ids().join(" ") == ids
+}
+
+test "three weeks in a row work through a category" {
+  with_birds(() => {
+    expect run_command(command).exit_code == 0 and saved_ids() == ["a", "b", "c"]
+    for (week, ids) in [("2027-01-18", "d e a"), ("2027-01-25", "b c d")] {
+      write_file("last.csv", read_file("log.csv") else panic("it was just saved"))
+      requests = Peers.requests.size
+      expect run_command(next_week.replace("2027-01-11", week))
+        == CommandResult { stdout: all_filled }
+      expect saved_ids().join(" ") == ids and Peers.requests.size == requests + 4
+    }
+  })
+}
+
+test "a rotation goes on from the bookmark, and then by each song's last play" {
+  cases: List<(List<Text>, Text)> = [
+    ([], "a b c"),
+    ([played("c"), played("d")], "e a b"),
+    ([played("c"), played("d"), "gold,z,,Guest,SM"], "e a b"),
+    ("e d c b a d".words().map(id => played(id)), "e c b"),
+    ([played("c").replace("gold", "hits")], "a b d"),
+  ]
+  (rows, ids) = each(cases)
+  with_birds(() => {
+    _ = write_last_week(rows)
+    expect_next_week(ids)
+    expect not Peers.asked_for.has("z") and not Peers.asked_for.has("hits")
+  })
+}
+
+test "a row that was filled by hand counts as it's written" {
+  (guest, other) = (by_hand("Guest", "FF"), by_hand("Other", "FF"))
+  cases: List<(List<Text>, Text)> = [
+    ([guest, other], "b a c"),
+    ([guest, other, guest], "b a c"),
+    ([guest, other, by_hand("", "")], "a b c"),
+    ([by_hand("THE  OWLS", "")], "b a c"),
+  ]
+  (rows, ids) = each(cases)
+  with_birds(() => {
+    _ = write_last_week(rows)
+    expect_next_week(ids)
+  })
+}
+
+test "a code that the station doesn't define counts as blank, and is mentioned once" {
+  with_birds(() => {
+    _ = write_last_week([by_hand("Guest", "FF")] + List.filled(each(1, 2), by_hand("Other", "ff")))
+    expect run_command(next_week) == CommandResult {
+      stdout: all_filled,
+      stderr: "logfill: in last week's log, row 3: the station hasn't defined the sound code \"ff\", so it counts as blank\n",
+    }
+
+    expect saved_ids() == ["a", "b", "c"]
+  })
+}
+
+test "a slot that last week's log blocks is reported like any other" {
+  with_birds(() => {
+    list_songs("gold", ["a"])
+    last_log = write_last_week([played("a")])
+    result = run_command(next_week)
+    expect result.exit_code == 1
+      and result.stderr == ""
+      and result.stdout.lines() == [
+        "mon 2027-01-11 00:00 gold: blocked by artist separation (1 of 1 song)",
+        "mon 2027-01-11 00:40 gold: blocked by artist separation (1 of 1 song)",
+        "Filled 1 of 3 slots.",
+      ]
+
+    expect saved_ids() == ["", "a", ""] and read_file("last.csv") == last_log
+  })
+}
+
+test "a log that a spreadsheet saved again still counts" {
+  (artist, cell) = each(("-M-", "'-M-"), ("'Til Tuesday", "'Til Tuesday"))
+  with_birds(() => {
+    set_song("a", artist, "FF")
+    write_file(
+      "last.csv",
+      """
+        artist,notes,time,date,sound_code,song_id,category
+        Guest,"asked for, twice",9:05,1/4/2027,SM,,gold
+        {cell},,23:40:00,{each("1/10/2027", "10/01/2027")},FF,,gold
+        ,,,,,,
+        """,
+    )
+    expect_next_week("b a c")
+  })
+}
+
+test "a mistake in last week's log is refused after the station file's, and before LIBRARY_URL's" {
+  (dawn, dusk) = ("gold,a,Dawn,The Owls,FF,fast,female,", "gold,b,Dusk,The Larks,SM,slow,male,")
+  good = "{log_heading}\r\n2027-01-10,sun,23:40,{dawn}\r\n"
+  (arguments, last_log, message) = each(
+    (
+      copy next_week,
+      "{log_heading}\r\n2027-01-03,sun,23:40,{dawn}\r\n2027-01-04,mon,00:00,{dusk}\r\n",
+      `row 2: the date "2027-01-03"`,
+    ),
+    (
+      copy next_week,
+      "{log_heading}\r\n2027-01-04,mon,00:40,{dusk}\r\n2027-01-04,mon,00:20,{dawn}\r\n",
+      "row 3: 2027-01-04 00:20",
+    ),
+    (
+      copy next_week,
+      "date,time,category,song_id,artist\r\n2027-01-10,23:40,gold,a,The Owls\r\n",
+      "sound_code",
+    ),
+    (next_week.replace("log.csv", "./last.csv"), good, "--out is last week's log"),
+    (next_week.replace("last.csv", "x.csv"), good, "no such file"),
+    (next_week.replace("station.json", "last.csv"), "", "in the station file"),
+  )
+  with_birds(() => {
+    write_file("last.csv", last_log)
+    result = run_command("{each("", "LIBRARY_URL= ")}{arguments}")
+    expect result.exit_code == 2 and result.stdout == "" and result.stderr.contains(message)
+    expect Peers.requests.is_empty()
+    expect read_file("log.csv") == old_log and read_file("last.csv") == last_log
   })
 }

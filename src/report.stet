@@ -1,4 +1,5 @@
-// What the staff read: the log as CSV, and the lines about empty slots and skipped songs.
+// What the staff read: the log as CSV, and the lines about empty slots, skipped songs and
+// undefined codes.
 import csv
 import printf
 import ./clocks { Slot }
@@ -90,6 +91,10 @@ pub fn skipped_song(id: Str, reason: SkipReason) -> Text {
   }
 
   "skipped song \"{id}\": {why}"
+}
+
+pub fn undefined_code(code: Str, row: Int) -> Text {
+  "in last week's log, row {row}: the station hasn't defined the sound code \"{code}\", so it counts as blank"
 }
 
 // ## The saved log, as the claims state it
