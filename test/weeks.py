@@ -15,12 +15,12 @@ sys.path.insert(0, str(example))
 import library
 
 server = library.serve(int(os.environ["PORT"]), {})
-week = datetime.date(2027, 1, 11)
+first_week = datetime.date(2027, 1, 11)
 
 
-def run_program(stdout):
+def run_program(stdout, week=first_week, files=("--out", "log.csv")):
     return subprocess.run(
-        [os.environ["PROGRAM"], "station.json", "--week", week.isoformat(), "--out", "log.csv"],
+        [os.environ["PROGRAM"], "station.json", "--week", week.isoformat(), *files],
         env={**os.environ, "LIBRARY_URL": f"http://127.0.0.1:{server.server_port}"},
         stdout=stdout,
         stderr=subprocess.PIPE,
@@ -28,29 +28,38 @@ def run_program(stdout):
     )
 
 
-def fill(name, songs, **changes):
-    """Runs the example station with these changes, and returns the log's checked rows."""
+def fill(name, songs, after=None, **changes):
+    """Runs the example station with these changes, and returns the log's checked rows.
+
+    With `after`, which is the rows that are in log.csv, it goes on from them to the next week.
+    """
     station = json.loads((example / "station.json").read_text())
     station.update(changes, request_limit={"requests": 100_000, "seconds": 1})
     pathlib.Path("station.json").write_text(json.dumps(station))
     server.songs, server.paths = songs, []
 
+    week, files = first_week, ["--out", "log.csv"]
+    if after:
+        os.replace("log.csv", "last.csv")
+        week = datetime.date.fromisoformat(after[-1]["date"]) + datetime.timedelta(days=1)
+        files += ["--after", "last.csv"]
+
     started = time.monotonic()
-    run = run_program(stdout=subprocess.PIPE)
+    run = run_program(subprocess.PIPE, week, files)
     print(f"{name}: {run.stdout.splitlines()[-1:]} in {time.monotonic() - started:.1f} s")
     assert run.stderr == "", run.stderr
     assert len(server.paths) == len(set(server.paths)), "something was fetched twice"
 
     with open("log.csv", encoding="utf-8-sig", newline="") as file:
         rows = list(csv.DictReader(file))
-    check_slots(rows, station["clocks"])
+    check_slots(rows, station["clocks"], week)
     check_songs(rows, songs, station["sound_codes"])
-    check_rules(rows, station["rules"])
+    check_rules((after or []) + rows, station["rules"])
     check_report(rows, run)
     return rows
 
 
-def check_slots(rows, clocks):
+def check_slots(rows, clocks, week):
     """The rules are checked down the rows, which only means something if those are in on-air order."""
     expected = []
     for offset, hour in itertools.product(range(7), range(24)):
@@ -120,6 +129,15 @@ run = run_program(stdout=writer)
 assert run.returncode == 4 and "the log was saved, but" in run.stderr, run
 assert pathlib.Path("log.csv").read_bytes() == saved
 
+# Last week's log can't be replaced, under any name.
+os.symlink("log.csv", "soft.csv")
+os.link("log.csv", "hard.csv")
+names = ["log.csv", "./log.csv", os.path.abspath("log.csv"), "soft.csv", "hard.csv"]
+for after, out in itertools.product(names, names):
+    run = run_program(subprocess.PIPE, datetime.date(2027, 1, 18), ["--after", after, "--out", out])
+    assert run.returncode == 2 and "--out is last week's log" in run.stderr, run
+    assert pathlib.Path(after).read_bytes() == saved
+
 tight = {"clocks": clocks_of(["hits", "gold", "gold"] * 4), "rules": rules_of(separation=24)}
 assert count_empty(fill("tight rules, not going back", songs, **tight, max_steps_back=0)) > 0
 assert count_empty(fill("tight rules, going back", songs, **tight, max_steps_back=1000)) == 0
@@ -136,15 +154,30 @@ for at, song in enumerate(songs.values()):
 mostly_fast = {"clocks": clocks_of(["gold", "gold", "gold", "dance"] * 3), "rules": rules_of(separation=40)}
 assert count_empty(fill("mostly fast songs", songs, **mostly_fast)) == 0
 
+# A week has room for only half of gold, so the next one plays the rest.
+songs = library.make_songs({"hits": 20, "gold": 2000}, artist_count=400)
+half_gold = {"clocks": clocks_of(["hits", "gold"] * 6)}
+rows, played = None, set()
+for number in [1, 2, 3]:
+    rows = fill(f"week {number} in a row", songs, after=rows, **half_gold)
+    played.update(row["song_id"] for row in rows)
+    assert count_empty(rows) == 0 and (played == set(songs)) == (number > 1)
+
 # A song every minute is the most that a week can have.
 songs = library.make_songs({"hits": 500, "gold": 50_000}, artist_count=3000)
 busiest = {"clocks": clocks_of(["hits", "gold", "gold"] * 20), "rules": rules_of(separation=200)}
 rows = fill("the largest week", songs, **busiest)
 assert len(rows) == 7 * 24 * 60 and count_empty(rows) == 0
 assert len(server.paths) < 10_000, "songs were fetched before their turn"
-
-# With a bad record or an unusable id before each song, the log is the same.
 saved, fetched = pathlib.Path("log.csv").read_bytes(), set(server.paths)
+
+next_rows = fill("the largest week, after another", songs, after=rows, **busiest)
+repeats = {row["song_id"] for row in rows} & {row["song_id"] for row in next_rows}
+assert count_empty(next_rows) == 0 and all(song_id.startswith("hits") for song_id in repeats)
+assert len(server.paths) < 10_000, "songs were fetched before their turn"
+assert pathlib.Path("last.csv").read_bytes() == saved
+
+# With a bad record or an unusable id before each song, the first of those logs is the same.
 flaws = itertools.cycle([
     ("bad-{}", {"title": 1999}, "its title isn't text"),
     ("bad-{}", {"artist": ["A", "B"]}, "its artist isn't text"),
