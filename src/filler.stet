@@ -88,6 +88,14 @@ pub fn fill<C: Catalog + Owned>(job: Job, edit catalog: C) -> Filled {
 
 fn Filler.new(job: Job) -> Filler {
   claim identical(result.job, job) and result.next_slot() == 0
+  claim every _, rotation in result.rotations {
+    job.last_week.is_longest_rested_first(rotation.ids.map(id => id.value))
+  }
+
+  claim every category, ids in job.song_ids {
+    result.rotations.get(category) is some(rotation)
+      and rotation.ids.map(id => id.value) == job.last_week.starting_order(category, ids)
+  }
 
   var rotations = Map<Category, Rotation>()
   for category, ids in job.song_ids {

@@ -43,6 +43,7 @@ pub type LastWeek {
   pub readonly rows: List<Row>,
   last_plays: Map<Text, Size>,  // the position of each song's last row, by id
 }
+  claim are_last_plays(@last_plays, @rows)
 
 // It's frozen since the search copies its log.
 pub fn LastWeek.new(take rows: List<Row>) -> Frozen<LastWeek> {
@@ -50,6 +51,8 @@ pub fn LastWeek.new(take rows: List<Row>) -> Frozen<LastWeek> {
 
   var last_plays = Map<Text, Size>()
   for at, row in rows {
+    invariant are_last_plays(last_plays, rows[..at])
+
     if not row.song_id.is_empty() { last_plays[row.song_id] = at }
   }
 
@@ -59,6 +62,18 @@ pub fn LastWeek.new(take rows: List<Row>) -> Frozen<LastWeek> {
 // Puts a category's ids in the order that its rotation starts in. The songs that weren't played go
 // first, from just after the bookmark, and then the others by their last play.
 pub fn LastWeek.starting_order(self, category: Str, ids: [Text]) -> List<Text> {
+  claim is_permutation(result, ids) and @is_longest_rested_first(result)
+  claim if @rows.is_empty() { result == ids }
+
+  // The songs that weren't played keep the server's order, wrapping round from the bookmark.
+  claim every behind in 0..result.size {
+    every ahead in 0..behind {
+      if not @last_plays.has(result[behind]) {
+        appears_before(wrapped_after(@bookmark(category, ids), ids), result[ahead], result[behind])
+      }
+    }
+  }
+
   start = if @bookmark(category, ids) is some(at) { at + 1 } else { 0 }
 
   // The sort is stable, so it leaves the songs that weren't played in this order.
@@ -67,7 +82,48 @@ pub fn LastWeek.starting_order(self, category: Str, ids: [Text]) -> List<Text> {
 
 // Returns the position in `ids` of the song in the category's last row that has one of them.
 fn LastWeek.bookmark(self, category: Str, ids: [Text]) -> Int? {
+  claim match result {
+    some(at) => 0 <= at < ids.size and any last in 0..@rows.size {
+      @rows[last].song_id == ids[at]
+        and @rows[last].plays_one_of(category, ids)
+        and every later in last + 1..@rows.size { not @rows[later].plays_one_of(category, ids) }
+    }
+    none => every row in @rows { not row.plays_one_of(category, ids) }
+  }
+
   played = Set.of(ids.filter(id => @last_plays.has(id)))
   row = try @rows.last_where(row => row.category == category and played.has(row.song_id))
   ids.find(row.song_id)
+}
+
+// ## The rotations, as the claims state them
+
+spec fn Row.plays(self, id: Str) -> Bool { id != "" and @song_id == id }
+
+spec fn Row.plays_one_of(self, category: Str, ids: [Text]) -> Bool {
+  @category == category and @song_id != "" and ids.has(@song_id)
+}
+
+spec fn wrapped_after(bookmark: Int?, ids: [Text]) -> [Text] {
+  if bookmark is some(at) and 0 <= at < ids.size { ids[at + 1..] + ids[..at + 1] } else { ids }
+}
+
+spec fn are_last_plays(last_plays: Map<Text, Size>, rows: [Row]) -> Bool {
+  (every id, at in last_plays { at < rows.size and rows[at].plays(id) }) and every at, row in rows {
+    if row.song_id != "" { last_plays.get(row.song_id) is some(last) and at <= last }
+  }
+}
+
+// Whenever a song was played, each song that's behind it was played too, and no sooner. So one that
+// wasn't played is ahead of all that were.
+pub spec fn LastWeek.is_longest_rested_first(self, ids: [Text]) -> Bool {
+  every behind in 0..ids.size {
+    every ahead in 0..behind {
+      every at, row in @rows {
+        if row.plays(ids[ahead]) {
+          any later in at..@rows.size { @rows[later].plays(ids[behind]) }
+        }
+      }
+    }
+  }
 }

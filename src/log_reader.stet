@@ -20,6 +20,10 @@ data Columns { date: Int, time: Int, category: Int, song_id: Int, artist: Int, s
 
 // `week` is the start of the new week, so the log has to be of the seven days before it.
 pub fn parse(contents: [u8], week: WeekStart, codebook: Codebook) -> Reading {
+  claim if succeeds {
+    every row in result.last_week.rows { row.is_coded_by(codebook) }
+  }
+
   text = contents.utf8() else fail InvalidLog { message: "the text isn't UTF-8" }
   plain = with_line_feeds(text)
   var reader = csv.reader(plain, ',')

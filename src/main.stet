@@ -64,6 +64,26 @@ fn read_station(options: Options) -> Station {
 }
 
 fn read_last_week(options: Options, setup: Station) -> Frozen<LastWeek> {
+  claim if succeeds {
+    match options.after {
+      none => result.rows.is_empty()
+      some(given) => any io.read(path) returned source {
+        path == given.path() and any log_reader.parse(parsed, week, codebook) returned found {
+          parsed == source
+            and week == options.week
+            and identical(codebook, setup.codebook)
+            and identical(result, found.last_week)
+        }
+      }
+    }
+  }
+
+  claim if succeeds and options.after is some(given) {
+    any io.is_same_file(first, second) returned false {
+      first == given.path() and second == options.out.path()
+    }
+  }
+
   file = options.after else return LastWeek([])
   contents = io.read(file.path()) catch e { fail Failure.bad_input("{e}") }
   is_overwritten = io.is_same_file(file.path(), options.out.path()) catch e {
@@ -98,6 +118,7 @@ fn fill_week(
     result.log.rules == setup.rules and result.log.slots.size == slots.size
   }
 
+  claim if succeeds { identical(result.log.last_week, last_week) }
   claim if succeeds {
     identical(songs.codebook, old songs.codebook) and is_filled_from(songs, slots, result)
   }
@@ -137,6 +158,13 @@ fn run(options: Options) -> Bool {
   // The log is only saved after the whole week has been worked out.
   claim before io.save(_, _) { fill_week returned _ }
 
+  // It never takes the place of last week's log.
+  claim before io.save(path, _) {
+    if options.after is some(file) {
+      any io.is_same_file(first, second) returned false { first == file.path() and second == path }
+    }
+  }
+
   // It's the log of the week that was asked for, by this station's clocks, rules and sound codes.
   claim before io.save(path, text) {
     path == options.out.path() and any read_station returned setup {
@@ -153,6 +181,16 @@ fn run(options: Options) -> Bool {
   claim fill_week.calls.size <= 1 and read_station.calls.size <= 1
   claim before fill_week(given, _, _, _) {
     last read_station returned setup and identical(given, setup)
+  }
+
+  // It goes on from the log that --after names, under the same settings.
+  claim read_last_week.calls.size <= 1
+  claim before fill_week(_, given, _, _) {
+    last read_last_week returned last_week and identical(given, last_week)
+  }
+
+  claim before read_last_week(asked, given) {
+    identical(asked, options) and last read_station returned setup and identical(given, setup)
   }
 
   claim Library.new.calls.size <= 1

@@ -187,6 +187,45 @@ pub proof fn no_sound_goes_on_too_long(
   }
 }
 
+pub proof fn no_artist_of_last_week_comes_back_too_soon(log: ProgramLog, back: Int, at: Int) {
+  require 1 <= back <= log.last_week.rows.size and 0 <= at < log.slots.size
+  require back + at <= log.rules.artist_separation
+  claim if log.slots[at] is some(song) and song.artist_key != "" {
+    song.artist != log.last_week.rows[log.last_week.rows.size - back].artist
+  }
+}
+
+// The run is last week's rows from `start` on, and then the new slots up to `end`.
+pub proof fn no_sound_of_last_week_goes_on_too_long(
+  log: ProgramLog,
+  codes: Codebook,
+  start: Int,
+  end: Int,
+  name: Text,
+) {
+  spec rows = log.last_week.rows
+
+  require 0 <= start <= rows.size and 1 <= end <= log.slots.size
+  require every row in rows { row.is_coded_by(codes) }
+  require every slot in log.slots {
+    if slot is some(song) { song.is_coded_by(codes) }
+  }
+
+  claim if (every at in start..rows.size { written_sound(rows[at], codes)?.tempo == name })
+      and every at in 0..end { defined_sound(log.slots[at], codes)?.tempo == name } {
+    rows.size - start + end <= log.rules.max_tempo_run
+  }
+
+  claim if (every at in start..rows.size { written_sound(rows[at], codes)?.voice == name })
+      and every at in 0..end { defined_sound(log.slots[at], codes)?.voice == name } {
+    rows.size - start + end <= log.rules.max_voice_run
+  }
+}
+
+spec fn written_sound(row: Row, codes: Codebook) -> Sound? {
+  if row.sound_code == "" { none } else { codes.sounds.get(row.sound_code) }
+}
+
 spec fn defined_sound(slot: Frozen<Song>?, codes: Codebook) -> Sound? {
   song = try slot
   codes.sounds.get(song.sound_code)

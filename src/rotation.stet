@@ -8,6 +8,7 @@ pub type Rotation { pub readonly ids: List<Frozen<Text>> }
 
 pub fn Rotation.new(ids: [Text]) -> Rotation {
   claim every id: Text { result.has(id) == ids.has(id) }
+  claim result.ids.map(id => id.value) == ids
 
   Rotation { ids: ids.map(id => Frozen.of(id)) }
 }
