@@ -190,6 +190,8 @@ fn Filler.place_song<C: Catalog>(edit self, first_turn: Int, edit catalog: C) ->
   for turn in first_turn..rotation.ids.size {
     invariant @next_slot() == at and @is_sound(catalog) and catalog.follows(old catalog)
     invariant identical(rotation, (old @rotations)[category])
+
+    // These are the songs that an empty slot's report will be about.
     invariant every song in blocked {
       not @filled.log.fits(song.value) and @job.offers(category, song.value, catalog.codes())
     }

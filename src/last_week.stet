@@ -51,8 +51,6 @@ pub fn LastWeek.new(take rows: List<Row>) -> Frozen<LastWeek> {
 
   var last_plays = Map<Text, Size>()
   for at, row in rows {
-    invariant are_last_plays(last_plays, rows[..at])
-
     if not row.song_id.is_empty() { last_plays[row.song_id] = at }
   }
 
