@@ -39,7 +39,7 @@ None.
 - The log replaces any file at `--out`, except the station file and last week's log. It's for a person with a spreadsheet, so it starts with a byte-order mark, and a cell that could run as a formula gets a ' before it.
 - With `--after`, the rows of last week's log count as the slots just before the new week, under today's station file. They may break the rules themselves. Going back never reaches into them, and they cause no request.
 - A row of last week's log counts as it's written. A blank artist matches nobody. A blank code ends both runs, and so does one that the station doesn't define, which gets a line on standard error. A code of only spaces gets no line.
-- After last week's log, a rotation starts with the songs that weren't played, from just after the bookmark, and then has those that were, earliest last play first. A row with no id is no song, even if the server lists the id "".
+- After last week's log, a rotation starts with the songs that weren't played, from just after the bookmark, and then has those that were, earliest last play first. A row with no id is no song, even if the server lists the id "". A song that's still listed can be the bookmark, even if it would now be skipped.
 - A row of last week's log that's shorter than the heading has empty cells for the rest, and cells past the heading's end are ignored, as a spreadsheet would have it. The heading is the first row that isn't empty.
 - Headings, ids, categories, dates and times in last week's log have to match exactly, in case and spacing. A year has four digits. A time's seconds needn't be 00, and count toward the order of the rows.
 - A cell of last week's log only loses a ' if it's just what the log would have written for the text without it. So `'-M-` is -M-, but `'007` stays as it is.

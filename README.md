@@ -17,9 +17,37 @@ That saves the seven days from `--week` as CSV, with a row for each slot, and pr
 |-|-|
 | 0 | The log was saved, and every slot is filled |
 | 1 | The log was saved, and some slots are empty |
-| 2 | There's a mistake in the command, the station file or LIBRARY_URL |
+| 2 | There's a mistake in the command, the station file, last week's log or LIBRARY_URL |
 | 3 | The library server failed, and nothing was saved |
 | 4 | The log couldn't be saved, or its summary couldn't be printed |
+
+## Going on from last week
+
+A week starts afresh unless `--after` names last week's log. Here are two weeks in a row:
+
+    export LIBRARY_URL=http://127.0.0.1:8080
+    tmp/main example/station.json --week 2027-01-11 --out tmp/jan-11.csv
+    tmp/main example/station.json --week 2027-01-18 --after tmp/jan-11.csv --out tmp/jan-18.csv
+
+Last week's rows count as the slots just before the new week, so the rules hold from Sunday into Monday. Each category starts with the songs that weren't played last week, going on in the server's order from its last song in that log, and then has the others, longest rested first. So a category that's too large for one week is worked through over several.
+
+You can fill slots by hand in a spreadsheet, with songs that the library doesn't have. Save the log as UTF-8 CSV, with its rows in on-air order. These six columns are found by their headings, and any others are ignored:
+
+| Column | What a hand-filled row needs |
+|-|-|
+| `date` | One of the seven days before `--week`, as 2027-01-10, 1/10/2027 or 10/01/2027 |
+| `time` | 06:05, 6:05 or 06:05:00, and no earlier than the row above |
+| `artist` | The artist's name, for artist separation. A blank one matches nobody |
+| `sound_code` | One of the station's codes, which gives the tempo and voice type. A blank one ends both runs. So does a code that the station doesn't define, which gets a line on standard error |
+| `song_id` | The library's id, if the song should count as played. Otherwise leave it blank |
+| `category` | The slot's category. It only matters if there's an id |
+
+So this row is enough:
+
+    date,day,time,category,song_id,title,artist,sound_code,tempo,voice,why_empty
+    2027-01-17,sun,23:50,gold,,,The Owls,FF,,,
+
+The run is refused if last week's log isn't UTF-8 CSV, doesn't have each of the six columns once, has a row with a wrong date or time, or is the same file as `--out`.
 
 ## The station file
 
@@ -64,17 +92,19 @@ The proofs run from the settings in the station file and the server's replies to
 |-|-|
 | The saved log has one row for each slot that the clocks mark in the week that was asked for, in on-air order. It's CSV that reads back as the log that was worked out, once the ' is taken from before a cell that could run as a formula, and it's only saved after that's done | The heading, and how a time is written |
 | The log never breaks the station's tempo run, voice run or artist separation rule, across hours and days. An empty slot counts as a slot | Which spellings of a name count as one artist. Only two that are identical are proved to be one |
-| Checking a song against the latest slots gives the same answer as counting from the start of the log | |
+| With `--after`, no new slot breaks those rules when they're counted on from the rows that were read from that file, and going back never changes those rows. Each row has the sound that the station file gives its code today. Without `--after`, there are no such rows | Reading the file: that the rows have what's in its cells, that a mistake is refused, and the line for an undefined code. That a row causes no request |
+| Checking a song against the latest slots gives the same answer as counting from the start of the log, or of last week's | |
+| Each rotation starts with the songs that are in none of last week's rows, in the listed order from just after the category's last song there that it still lists. The others follow by their last play | That turns are then taken in that order, even when going back, so that a song that wasn't played gets its first turn before any that was |
 | Reading a sound code accepts exactly the defined codes. Each song has the artist and the code that the server sent, and the tempo and voice type that the station defined for that code | That a request names the right song |
 | Each song is one that the server listed for its slot's category | That a request names the right category, and that the longest-rested song goes first |
-| A slot is only empty if each song of its category was skipped, or would break a rule after the slots that are before it in the saved log | |
+| A slot is only empty if each song of its category was skipped, or would break a rule after the slots that are before it in the saved log and last week's | |
 | The slots that are listed as empty are exactly the empty ones. Each has every rule that blocked one of its songs, and no other | The wording of the reason and of the summary's lines, the order of the rules, and that no song is counted twice |
 | Going back from a blocked slot takes no more steps than the station's limit, and can't loop without taking any. A slot is only given up when the limit is used up, or the search finds no earlier slot to blame | That it blames the right slots, and so finds a full log whenever one exists, given enough steps. Small weeks are compared with trying every log. That it spends no step on a song that would fail in the same way as one it has tried |
-| A song is only skipped for an id that can't go in a request, or if the reply said that it's missing, was a bad record, or had no artist or no defined code. The reason that's noted for it is true. A song with a bad record is never played, and no request is made for such an id | Which ids those are. The line on standard error, and that the log is the same as if the song weren't listed |
+| A song is only skipped for an id that can't go in a request, or if the reply said that it's missing, was a bad record, or had no artist or no defined code. The reason that's noted for it is true. A song with a bad record is never played, and no request is made for such an id | Which ids those are. The line on standard error, and that, without `--after`, the log is the same as if the song weren't listed |
 | Fetching a song only stops the run if the request failed, or the reply couldn't be read or had none of the three fields | That a reply can be read whatever values its fields hold |
 | If a song was missing, bad or without an artist, then before the log is saved the server has sent a good record with an artist, and after that the song was asked for again and was still one of those three | That this tells an outage from a song that's gone. The retries, and that a song isn't otherwise fetched again while it's remembered |
 | Every request goes through one client, which is given the station's request limit | That the client keeps to it, counting retries |
 | The rules, limits, codes and clocks that are used are the ones in the station file | That a mistake in the file is refused, and the message for it |
-| Saving the log at `--out` is the only change to any file | That a failed or killed run leaves the old log or a whole new one, and the exit codes |
+| Saving the log at `--out` is the only change to any file, and it's only done once the system has said that `--out` isn't the same file as last week's log | That the system sees through links. That a failed or killed run leaves the old log or a whole new one, and the exit codes |
 
 A few assumptions are checked as the program runs, and it stops without saving if one is false. One is that the search's positions in its lists are in range.
