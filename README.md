@@ -47,6 +47,8 @@ So this row is enough:
     date,day,time,category,song_id,title,artist,sound_code,tempo,voice,why_empty
     2027-01-17,sun,23:50,gold,,,The Owls,FF,,,
 
+A spreadsheet may change an id that looks like a number, as from 007 to 7, and that song then counts as not played. If your ids are like that, open the column as text.
+
 The run is refused if last week's log isn't UTF-8 CSV, doesn't have each of the six columns once, has a row with a wrong date or time, or is the same file as `--out`.
 
 ## The station file
