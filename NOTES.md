@@ -1,7 +1,8 @@
 # Notes
 
 ## Open questions
-None.
+- Should a named song win over the slots before it? The ticket calls it promised, but doesn't lift rules 1, 2 and 10. For now it's blocked like any other song: going back tries to make room, and if that fails, it's the named slot that's left empty.
+- Should a week be saved if a named song is missing, bad or without an artist, and the server sent no good record at all, as when that song is the station's only slot? The ticket leaves a skipped song's slots empty, but this looks just like an outage, which rule 8 is about. For now the run fails with exit code 3.
 
 ## Rules that must always hold
 1. No more slots in a row share a tempo, or a voice type, than I allowed, even across hours and days.
@@ -16,6 +17,7 @@ None.
 10. Counted on from last week's log, no new slot breaks the tempo run, voice run or artist separation rule.
 11. In each category, a song that wasn't played last week gets its first turn before any that was.
 12. No run changes last week's log.
+13. A slot that names its song never gets any other.
 
 ## Other rules
 - An empty slot counts as a slot, since staff fill it by hand. It ends a tempo run and a voice run, and it counts toward an artist's separation.
@@ -24,6 +26,9 @@ None.
 - If going back doesn't fill a slot, the earlier choices stay as they were. It stops before the limit if it finds that no change could help. A later slot's going back may still free the slot, which is then filled.
 - An empty slot names every rule that blocked any of its songs, starting with the one that blocked most.
 - Each category has its own rotation, which starts in the server's order unless there's an `--after`. So the same inputs give the same log, and only artist separation keeps a song that's in two categories from repeating soon.
+- A named song takes no turn, so only artist separation keeps a category that lists it from playing it close by. Going back over its slot is a step, as with any other.
+- A slot's `song` is the id exactly as it's written, spaces and all. A `song` or `category` that's null is a mistake, even if the slot has the other.
+- A category may be called `song t`, and has nothing to do with a slot that names t. Their rows look the same, though, so in last week's log either can be that category's bookmark.
 - Artists' names are compared without regard to case, wide or narrow letters, characters that can't be seen, the style of quotes and dashes, or the kind and number of spaces around their words. Otherwise they have to match, so names that differ by an accent, a missing space, "The" or "feat." are different artists.
 - Sound codes have to match exactly, in case and spacing. A song whose title is null or left out is still played.
 - Every day has 24 hours by the wall clock, even when the clocks change.
