@@ -6,6 +6,10 @@ pub type Day = mon | tue | wed | thu | fri | sat | sun
 pub type Hour = Int where 0 <= it <= 23
 pub type Minute = Int where 0 <= it <= 59
 pub type Category = Text where not it.is_blank(), "can't be blank"
+pub type SongId = Text where not it.is_blank(), "can't be blank"
+
+// Where a slot gets its song: from a category's rotation, or by naming it.
+pub type Source = category(Category) | song(SongId)
 
 pub data ClockSlot is Json { minute: Minute, category: Category }
 

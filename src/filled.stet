@@ -3,7 +3,7 @@ import ./last_week { LastWeek, Row }
 import ./program_log { ProgramLog, Rule, Rules, breaks }
 import ./songs { Song }
 
-// A slot that was left empty. `ruled_out` says how many of its category's usable songs each rule
+// A slot that was left empty. `ruled_out` says how many of its source's usable songs each rule
 // blocked, most first. One song may be blocked by several rules.
 pub data Gap { at: Int, usable_songs: Int, ruled_out: List<(Rule, Int)> }
 

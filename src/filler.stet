@@ -6,7 +6,7 @@
 // on songs that have nothing to do with an artist who played ten slots ago. For the same reason,
 // it only tries a song there that differs in what was to blame, such as its tempo.
 import ./catalog { Catalog }
-import ./clocks { Category }
+import ./clocks { Category, Source }
 import ./filled { Filled }
 import ./last_week { LastWeek }
 import ./program_log { Cause, Rule, Rules }
@@ -20,8 +20,8 @@ pub data Job {
   rules: Rules,
   last_week: Frozen<LastWeek>,
   max_steps_back: StepLimit,  // for each blocked slot
-  slots: List<Category>,
-  song_ids: Map<Category, List<Text>>,  // has every slot's category
+  slots: List<Source>,
+  song_ids: Map<Category, List<Text>>,  // has every category that a slot has
 }
 
 // How far the search has got at one slot.
@@ -44,14 +44,14 @@ type Placement = placed | blocked(List<Frozen<Song>>)
 type Filler {
   job: read Job,
   filled: Filled,
-  rotations: Map<Category, Rotation>,
+  rotations: Map<Source, Rotation>,
   attempts: List<Attempt>,     // one for each slot
   given_up: Set<Int> = Set(),  // slots that may stay empty
 }
   claim @filled.log.rules == @job.rules and @filled.log.slots.size <= @job.slots.size
   claim identical(@filled.log.last_week, @job.last_week)
-  claim every category, rotation in @rotations {
-    every id: Text { rotation.has(id) == @job.lists(category, id) }
+  claim every source, rotation in @rotations {
+    every id: Text { rotation.has(id) == @job.lists(source, id) }
   }
   claim every at, attempt in @attempts {
     every suspect in attempt.suspects { suspect.at < at }
@@ -93,13 +93,18 @@ fn Filler.new(job: Job) -> Filler {
   }
 
   claim every category, ids in job.song_ids {
-    result.rotations.get(category) is some(rotation)
+    result.rotations.get(:category(category)) is some(rotation)
       and rotation.ids.map(id => id.value) == job.last_week.starting_order(category, ids)
   }
 
-  var rotations = Map<Category, Rotation>()
+  var rotations = Map<Source, Rotation>()
   for category, ids in job.song_ids {
-    rotations[category] = Rotation(job.last_week.starting_order(category, ids))
+    rotations[:category(category)] = Rotation(job.last_week.starting_order(category, ids))
+  }
+
+  // A named song is alone in a rotation of its own, so it takes no turn in any category's.
+  for source in job.slots {
+    if source is :song(id) { rotations[source] = Rotation([id]) }
   }
 
   Filler {
@@ -184,16 +189,16 @@ fn Filler.place_song<C: Catalog>(edit self, first_turn: Int, edit catalog: C) ->
   }
 
   at = @next_slot()
-  category = @job.slots[at]
-  edit rotation = @rotations[category]
+  source = @job.slots[at]
+  edit rotation = @rotations[source]
   var blocked = List<Frozen<Song>>()
   for turn in first_turn..rotation.ids.size {
     invariant @next_slot() == at and @is_sound(catalog) and catalog.follows(old catalog)
-    invariant identical(rotation, (old @rotations)[category])
+    invariant identical(rotation, (old @rotations)[source])
 
     // These are the songs that an empty slot's report will be about.
     invariant every song in blocked {
-      not @filled.log.fits(song.value) and @job.offers(category, song.value, catalog.codes())
+      not @filled.log.fits(song.value) and @job.offers(source, song.value, catalog.codes())
     }
 
     invariant if first_turn == 0 {
@@ -298,8 +303,8 @@ fn Filler.step_back(edit self) {
 
 // ## What the claims ask of a log
 
-// Each song is from its slot's category, and has the sound that its code stands for. Each empty
-// slot was tried with all of its category's usable songs, which Filled's own claims say were
+// Each song is from its slot's source, and has the sound that its code stands for. Each empty
+// slot was tried with all of its source's usable songs, which Filled's own claims say were
 // blocked.
 pub spec fn Job.is_met_by<C: Catalog>(self, filled: Filled, catalog: C) -> Bool {
   filled.log.slots.size <= @slots.size and every at, slot in filled.log.slots {
@@ -318,23 +323,27 @@ spec fn is_search_over(max_steps: StepLimit) -> Bool {
     or any Filler.suspects returned found { found.is_empty() }
 }
 
-spec fn Job.lists(self, category: Category, id: Str) -> Bool {
-  @song_ids.get(category) is some(ids) and any listed in ids { listed == id }
+spec fn Job.lists(self, source: Source, id: Str) -> Bool {
+  match source {
+    :category(category) => @song_ids.get(category) is some(ids)
+      and any listed in ids { listed == id }
+    :song(named) => named == id
+  }
 }
 
-spec fn Job.offers(self, category: Category, song: Song, codes: Codebook) -> Bool {
-  @lists(category, song.id) and song.is_coded_by(codes)
+spec fn Job.offers(self, source: Source, song: Song, codes: Codebook) -> Bool {
+  @lists(source, song.id) and song.is_coded_by(codes)
 }
 
-// These songs are all from the category, and it has no others but those that were skipped.
+// These songs are all from the source, and it has no others but those that were skipped.
 spec fn Job.are_all_usable<C: Catalog>(
   self,
-  category: Category,
+  source: Source,
   songs: [Frozen<Song>],
   catalog: C,
 ) -> Bool {
-  (every song in songs { @offers(category, song.value, catalog.codes()) }) and every id: Text {
-    if @lists(category, id) { is_accounted_for(id, songs, catalog) }
+  (every song in songs { @offers(source, song.value, catalog.codes()) }) and every id: Text {
+    if @lists(source, id) { is_accounted_for(id, songs, catalog) }
   }
 }
 

@@ -7,20 +7,29 @@ import ./samples {
   song_of,
 }
 
-// Each slot is given as the ids of its category's songs, which are also that category's name.
+// Each slot is given as the ids of its category's songs, which are also that category's name. One
+// such as "=Afm" names its song.
 fn job_of(rules: Rules, slots: [Text], max_steps_back: Int = 100, after: Str = "") -> Job {
-  song_ids = Map<Category, List<Text>>.of(slots, slot => (slot, ids_in(slot)))
+  categories = slots.filter(slot => not slot.starts_with("="))
+  song_ids = Map<Category, List<Text>>.of(categories, name => (name, ids_in(:category(name))))
   Job {
     rules,
     last_week: hand_filled(after),
     max_steps_back,
-    slots: slots.map(slot => slot),
+    slots: slots.map(slot => source_of(slot)),
     song_ids,
   }
 }
 
-fn ids_in(category: Str) -> List<Text> {
-  category.words().filter(id => id != "nothing").map(id => copy id)
+fn source_of(slot: Str) -> Source {
+  if slot.strip_prefix("=") is some(id) { :song(id) } else { :category(slot) }
+}
+
+fn ids_in(source: Source) -> List<Text> {
+  match source {
+    :category(name) => name.words().filter(id => id != "nothing").map(id => copy id)
+    :song(id) => [id]
+  }
 }
 
 // After `changes_after` look-ups, every song has become a slow male vocal.
@@ -175,10 +184,41 @@ test "going back changes only the new part of a run that began last week" {
   expect fill_sample(job_of(rules, ["Dfm", "Efm"], after: "Afm Bfm Cfm")).summary() == "- Efm"
 }
 
+// ## Slots that name their songs
+
+test "a named song takes no turn in a category that lists it" {
+  gold = "Afm Bfm Cfm"
+  expect fill_sample(job_of(rules_of(), ["=Afm", gold, gold, "=Cfm", gold])).summary()
+    == "Afm Afm Bfm Cfm Cfm"
+}
+
+test "going back makes room for a named song, or else its slot is left empty" {
+  rules = each(rules_of(tempo: 1), rules_of(voice: 1), rules_of(separation: 1))
+  slots: List<Text> = ["Afm Bsi", "=Afm"]
+  expect fill_sample(job_of(rules, slots, max_steps_back: 1)).summary() == "Bsi Afm"
+  expect fill_sample(job_of(rules, slots, max_steps_back: 0)).summary() == "Afm -"
+}
+
+test "going back over a named song is a step, and leaves it in its slot" {
+  slots: List<Text> = ["Afm Bsm", "=Tfm", "Cfm"]
+  rules = rules_of(tempo: 2)
+  expect fill_sample(job_of(rules, slots, max_steps_back: 2)).summary() == "Bsm Tfm Cfm"
+  expect fill_sample(job_of(rules, slots, max_steps_back: 1)).summary() == "Afm Tfm -"
+}
+
+test "a named song is blocked by another, by itself and by last week" {
+  rules = rules_of(separation: 1)
+  filled = fill_sample(job_of(rules, ["=Tfm", each("=Tfm", "=Tsi")]))
+  expect filled.summary() == "Tfm -"
+  expect filled.gaps == [Gap { at: 1, usable_songs: 1, ruled_out: [(:artist_separation, 1)] }]
+  expect fill_sample(job_of(rules, ["=Tfm", "=Tfm"], after: "Tsi")).summary() == "- Tfm"
+}
+
 // ## Generated jobs
 
 type SmallCategory = List<SmallSong> where it.size <= 4
-type SmallSlot = Int where 0 <= it <= 3
+type CategoryNumber = Int where 0 <= it <= 3
+type SmallSlot = category(CategoryNumber) | song(SmallSong)
 type SmallSlots = List<SmallSlot> where it.size <= 12
 
 data SmallJob {
@@ -197,10 +237,15 @@ fn SmallJob.job(self, max_steps_back: Int) -> Job {
     songs.map(song => song.id()).join(" ")
   })
 
-  job_of(@rules, @slots.map(slot => names[slot]), max_steps_back, @after().join(" "))
+  slots = @slots.map(slot => match slot {
+    :category(number) => names[number]
+    :song(song) => "={song.id()}"
+  })
+
+  job_of(@rules, slots, max_steps_back, @after().join(" "))
 }
 
-// Expects that the log obeys the rules, that each song is from its slot's category, and that each
+// Expects that the log obeys the rules, that each song is from its slot's source, and that each
 // empty slot is reported truthfully and has no song that would fit.
 fn expect_sound(job: Job, filled: Filled, after: [Text]) {
   ids = filled.ids()
@@ -268,14 +313,21 @@ fn can_be_finished(job: Job, ids: [Text], after: [Text]) -> Bool {
 
 test "with no limit, a log is full whenever a full one exists" (seed: u32) {
   // Generated lists are mostly too short to need going back, so this draws fuller ones.
+  has_named = each(false, true)
   var rng = random.new(seed)
   for _ in 0..20 {
     rules = rules_of(tempo: 1 + rng.below(3), voice: 1 + rng.below(3), separation: rng.below(4))
     categories = List.filled_by(4, _ => List.filled_by(3, _ => random_id(edit rng)).join(" "))
     slots = List.filled_by(9, _ => categories[rng.below(4)])
     rows = List.filled_by(1 + rng.below(4), _ => random_id(edit rng))
+    some_named = slots.map(slot => if rng.below(4) == 0 { "={slot[..3]}" } else { slot })
     for after in [rows[..0], rows[..]] {
-      job = job_of(rules, slots, max_steps_back: Int.max_value(), after.join(" "))
+      job = job_of(
+        rules,
+        if has_named { some_named } else { slots },
+        max_steps_back: Int.max_value(),
+        after.join(" "),
+      )
       filled = fill_sample(job)
       expect_sound(job, filled, after)
       expect filled.gaps.is_empty() == can_be_finished(job, [], after)

@@ -6,7 +6,7 @@ import io
 import settings
 import system
 import web
-import ./clocks { Category, Slot, WeekStart }
+import ./clocks { Category, Slot, Source, WeekStart }
 import ./filled { Filled }
 import ./filler { Job }
 import ./last_week { LastWeek }
@@ -144,7 +144,7 @@ fn fill_week(
     rules: setup.rules,
     last_week,
     max_steps_back: setup.max_steps_back,
-    slots: slots.map(slot => slot.category),
+    slots: slots.map(slot => Source.category(slot.category)),
     song_ids,
   }
 
@@ -231,7 +231,7 @@ fn run(options: Options) -> Bool {
 spec fn is_filled_from(songs: Library, slots: [Slot], filled: Filled) -> Bool {
   any filler.fill<Library>(job, _) returned _ {
     job.is_met_by(filled, songs) and job.slots.size == slots.size and every at, slot in slots {
-      job.slots[at] == slot.category
+      job.slots[at] == :category(slot.category)
         and job.song_ids.get(slot.category) is some(ids)
         and was_listed(slot.category, ids)
     }
