@@ -11,7 +11,24 @@ pub type SongId = Text where not it.is_blank(), "can't be blank"
 // Where a slot gets its song: from a category's rotation, or by naming it.
 pub type Source = category(Category) | song(SongId)
 
-pub data ClockSlot is Json { minute: Minute, category: Category }
+// What the log and the summary give as the slot's category. A category may have any name, so two
+// sources can have one label.
+pub fn Source.label(self) -> Text {
+  match self {
+    :category(name) => name
+    :song(id) => "song {id}"
+  }
+}
+
+pub data ClockSlot { minute: Minute, category: Category?, song: SongId? }
+  where (category is none) != (song is none), "must have a category or a song, but not both"
+
+ClockSlot is Json { null_is_none = false }
+
+fn ClockSlot.source(self) -> Source {
+  if @song is some(id) { return :song(id) }
+  :category(@category else panic("a slot with no song has a category"))
+}
 
 pub type ClockSlots = List<ClockSlot>
   where every at in 1..it.size { it[at - 1].minute < it[at].minute },
@@ -23,7 +40,7 @@ pub data HourClock is Json { days: List<Day>?, hours: List<Hour>?, slots: ClockS
 pub type WeekStart = time.Date
   where it.plus_days(6) is not none, "is too late for a whole week to follow"
 
-pub data Slot { date: time.Date, hour: Hour, minute: Minute, category: Category }
+pub data Slot { date: time.Date, hour: Hour, minute: Minute, source: Source }
 
 pub fn Slot.day(self) -> Day { day_of(@date) }
 
@@ -52,7 +69,7 @@ pub fn week_slots(clocks: [HourClock], start: WeekStart) -> List<Slot> {
           minute_number(date, hour, minute_after(listed[..at])),
         )
 
-        slots.push(Slot { date, hour, minute: slot.minute, category: slot.category })
+        slots.push(Slot { date, hour, minute: slot.minute, source: slot.source() })
       }
     }
   }
@@ -132,7 +149,10 @@ spec fn is_marked(slot: Slot, clocks: [HourClock], start: time.Date) -> Bool {
     is_in_hours_of(slot, clocks[chosen])
       and (every earlier in 0..chosen { not is_in_hours_of(slot, clocks[earlier]) })
       and any listed in clocks[chosen].slots {
-        listed.minute == slot.minute and listed.category == slot.category
+        listed.minute == slot.minute and match slot.source {
+          :category(name) => listed.category == name
+          :song(id) => listed.song == id
+        }
       }
   }
 }

@@ -2,13 +2,14 @@ fn clock(days: List<Day>?, hours: List<Hour>?, slots: [(Minute, Category)]) -> H
   HourClock {
     days,
     hours,
-    slots: slots.map(((minute, category)) => ClockSlot { minute, category }),
+    slots: slots.map(((minute, category)) => ClockSlot { minute, category, song: none }),
   }
 }
 
 fn listed(clocks: [HourClock], start: Str) -> List<Text> {
   date = time.Date.read(start) else panic("that's a date")
-  week_slots(clocks, date).map(slot => "{slot.day()} {slot.date} {slot.time()} {slot.category}")
+  week_slots(clocks, date)
+    .map(slot => "{slot.day()} {slot.date} {slot.time()} {slot.source.label()}")
 }
 
 test "a clock for every hour covers the whole week" {

@@ -149,7 +149,7 @@ test "a log that was saved reads back as it was, whatever its cells hold" (
     category = "{name}x"
     song = Song(id, title, artist, "fm", sample_codes) else panic("fm is a code")
     expect filled.try_add(Frozen.of(song))
-    week.push(Slot { date: date_of("2027-01-10"), hour: 6, minute: 5, category })
+    week.push(Slot { date: date_of("2027-01-10"), hour: 6, minute: 5, source: :category(category) })
     expected.push("{category}|{id}|{artist}|fm")
   }
 

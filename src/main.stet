@@ -6,7 +6,7 @@ import io
 import settings
 import system
 import web
-import ./clocks { Category, Slot, Source, WeekStart }
+import ./clocks { Category, Slot, WeekStart }
 import ./filled { Filled }
 import ./filler { Job }
 import ./last_week { LastWeek }
@@ -134,17 +134,22 @@ fn fill_week(
 
   var song_ids = Map<Category, List<Text>>()
   for at, slot in slots {
-    invariant every done in slots[..at] { song_ids.has(done.category) }
+    invariant every done in slots[..at] {
+      if done.source is :category(name) { song_ids.has(name) }
+    }
+
     invariant every category, ids in song_ids { was_listed(category, ids) }
 
-    if not song_ids.has(slot.category) { song_ids[slot.category] = songs.song_ids(slot.category) }
+    if slot.source is :category(name) and not song_ids.has(name) {
+      song_ids[name] = songs.song_ids(name)
+    }
   }
 
   job = Job {
     rules: setup.rules,
     last_week,
     max_steps_back: setup.max_steps_back,
-    slots: slots.map(slot => Source.category(slot.category)),
+    slots: slots.map(slot => slot.source),
     song_ids,
   }
 
@@ -227,13 +232,15 @@ fn run(options: Options) -> Bool {
   filled.gaps.is_empty()
 }
 
-// The log was filled for these slots' categories, with the songs that the server listed for each.
+// The log was filled for these slots' sources, with the songs that the server listed for each
+// category.
 spec fn is_filled_from(songs: Library, slots: [Slot], filled: Filled) -> Bool {
   any filler.fill<Library>(job, _) returned _ {
     job.is_met_by(filled, songs) and job.slots.size == slots.size and every at, slot in slots {
-      job.slots[at] == :category(slot.category)
-        and job.song_ids.get(slot.category) is some(ids)
-        and was_listed(slot.category, ids)
+      job.slots[at] == slot.source
+        and if slot.source is :category(name) {
+          job.song_ids.get(name) is some(ids) and was_listed(name, ids)
+        }
     }
   }
 }

@@ -481,8 +481,10 @@ fn set_song(id: Str, artist: Str, code: Str) {
 }
 
 // There are three slots of gold, which lists a to e.
-fn with_birds(scene: fn()) {
-  with_station_file(gold_station, () => {
+fn with_birds(scene: fn()) { with_birds_at(gold_station, scene) }
+
+fn with_birds_at(station_file: Str, scene: fn()) {
+  with_station_file(station_file, () => {
     list_songs("gold", birds.keys())
     for id, (artist, code) in birds { set_song(id, artist, code) }
     scene()
@@ -626,5 +628,130 @@ test "a mistake in last week's log is refused after the station file's, and befo
     expect result.exit_code == 2 and result.stdout == "" and result.stderr.contains(message)
     expect Peers.requests.is_empty()
     expect read_file("log.csv") == old_log and read_file("last.csv") == last_log
+  })
+}
+
+// ## Slots that name their songs
+
+const gold = `"category": "gold"`
+const song_t = `"song": "t"`
+
+// Returns the gold station with these slots, each given as its fields other than the minute.
+fn station_with(slots: [Str]) -> Text {
+  listed = List.filled_by(
+    slots.size,
+    at => ["\{\"minute\": {at * 20}", copy slots[at]].filter(part => not part.is_empty()).join(", ")
+      + "}",
+  )
+  "{gold_station.cut_text(`"slots"`).0}\"slots\": [{listed.join(", ")}]}]}"
+}
+
+// Gold lists a to e, and the song t is in no category.
+fn with_slots(slots: [Str], scene: fn()) {
+  with_birds_at(station_with(slots), () => {
+    set_song("t", "The Swifts", "SM")
+    scene()
+  })
+}
+
+test "a slot gets the song that it names, which is in no category" {
+  with_slots([gold, song_t, gold], () => {
+    expect run_command(command) == CommandResult { stdout: all_filled }
+    expect saved_rows() == [
+      "2027-01-11,mon,00:00,gold,a,,The Owls,FF,fast,female,",
+      "2027-01-11,mon,00:20,song t,t,,The Swifts,SM,slow,male,",
+      "2027-01-11,mon,00:40,gold,b,,The Larks,SM,slow,male,",
+    ]
+    expect Peers.requests.size == 4
+  })
+}
+
+test "a named song plays in every hour that follows its clock, and is fetched once" {
+  slots = [gold, song_t, gold]
+  with_slots(slots, () => {
+    write_file("station.json", station_with(slots).replace(`["mon"]`, `["mon", "tue"]`))
+    expect run_command(command) == CommandResult { stdout: "Filled 6 of 6 slots.\n" }
+    expect saved_ids().join(" ") == "a t b c t d" and Peers.requests.size == 6
+  })
+}
+
+test "no list is asked for on a named song's account" {
+  with_slots([song_t], () => {
+    expect run_command(command) == CommandResult { stdout: "Filled 1 of 1 slot.\n" }
+    expect saved_ids() == ["t"] and Peers.requests.size == 1
+  })
+}
+
+test "a named song keeps its place in a category that lists it" {
+  with_slots([`"song": "b"`, gold, gold], () => {
+    expect run_command(command) == CommandResult { stdout: all_filled }
+    expect saved_ids() == ["b", "a", "b"] and Peers.requests.size == 3
+  })
+}
+
+test "a song that was named last week counts as played, and isn't the bookmark" {
+  with_birds(() => {
+    _ = write_last_week([played("c"), played("a").replace("gold", "song a")])
+    expect_next_week("d e b")
+  })
+}
+
+test "a named song that's skipped leaves its slot empty" {
+  (id, record, why) = each(
+    ("gone", none, "the library server has no such song"),
+    ("t", some(noon.replace("12", "ZZ")), `the station hasn't defined its sound code, "ZZ"`),
+    ("t", some(copy `{"title": "Noon", "artist": "The Swifts"}`), "it has no sound code"),
+    ("t", some(copy `{"title": "Noon", "sound_code": "SM"}`), "it has no artist"),
+    ("t", some(copy `{"title": 1999}`), "its title isn't text"),
+    ("..", none, "its id can't go in a request to the library server"),
+  )
+  with_slots([gold, "\"song\": \"{id}\"", gold], () => {
+    if record is some(body) { Peers.script(id, [body]) }
+    expect run_command(command) == CommandResult {
+      exit_code: 1,
+      stdout: "mon 2027-01-11 00:20 song {id}: the song can't be used\nFilled 2 of 3 slots.\n",
+      stderr: "logfill: skipped song \"{id}\": {why}\n",
+    }
+
+    expect saved_ids() == ["a", "", "b"]
+    expect saved_rows()[1] == "2027-01-11,mon,00:20,song {id},,,,,,,the song can't be used"
+  })
+}
+
+test "a named song that a rule blocks is reported like any other" {
+  with_slots([song_t, song_t, gold], () => {
+    expect run_command(command) == CommandResult {
+      exit_code: 1,
+      stdout: "mon 2027-01-11 00:20 song t: blocked by artist separation (1 of 1 song)\nFilled 2 of 3 slots.\n",
+    }
+
+    expect saved_ids() == ["t", "", "a"]
+  })
+}
+
+test "a category that's called \"song t\" isn't the song t" {
+  with_slots([`"category": "song t"`, song_t, `"category": "song t"`], () => {
+    list_songs("song t", ["c", "e"])
+    expect run_command(command) == CommandResult { stdout: all_filled }
+    expect saved_ids() == ["c", "t", "e"]
+  })
+}
+
+test "a slot needs either a category or a song, whose id is text that isn't blank" {
+  one_of_them = `"clocks[0].slots[1]": must have a category or a song, but not both`
+  (fields, message) = each(
+    (`"song": "t", "category": "gold"`, one_of_them),
+    ("", one_of_them),
+    (`"song": " "`, `"clocks[0].slots[1].song": can't be blank`),
+    (`"song": ""`, `"clocks[0].slots[1].song": can't be blank`),
+    (`"song": 12`, `"clocks[0].slots[1].song": must be a string`),
+    (`"song": null`, `"clocks[0].slots[1].song": is null`),
+    (`"song": null, "category": "gold"`, `"clocks[0].slots[1].song": is null`),
+    (`"song": "t", "category": null`, `"clocks[0].slots[1].category": is null`),
+  )
+  with_slots([gold, fields, gold], () => {
+    expect run_command(command)
+      == CommandResult { exit_code: 2, stderr: "logfill: in the station file, {message}\n" }
+    expect Peers.requests.is_empty() and read_file("log.csv") == old_log
   })
 }

@@ -2,7 +2,7 @@
 // undefined codes.
 import csv
 import printf
-import ./clocks { Slot }
+import ./clocks { Slot, Source }
 import ./filled { Filled, Gap }
 import ./library { SkipReason }
 
@@ -34,12 +34,12 @@ fn log_rows(slots: [Slot], filled: Filled) -> List<List<Text>> {
   require slots.size == filled.log.slots.size
   claim are_rows_of(result, slots, filled)
 
-  reasons = Map<Int, Text>.of(filled.gaps, gap => (gap.at, reason_for(gap)))
+  reasons = Map<Int, Text>.of(filled.gaps, gap => (gap.at, reason_for(gap, slots[gap.at].source)))
   var rows: List<List<Text>> = [slot_columns + song_columns + ["why_empty"]]
   for at, slot in slots {
     invariant are_rows_of(rows, slots[..at], filled)
 
-    slot_cells: List<Text> = ["{slot.date}", slot.day().name, slot.time(), slot.category]
+    slot_cells: List<Text> = ["{slot.date}", slot.day().name, slot.time(), slot.source.label()]
     song_cells: List<Text> = if filled.log.slots[at] is some(song) {
       [song.id, song.title, song.artist, song.sound_code, song.sound.tempo, song.sound.voice, ""]
     } else {
@@ -64,16 +64,21 @@ pub fn summary(slots: [Slot], gaps: [Gap]) -> Text {
 }
 
 fn gap_line(slot: Slot, gap: Gap) -> Text {
-  category = printf.replace_control_chars(slot.category)
-  "{slot.day()} {slot.date} {slot.time()} {category}: {reason_for(gap)}\n"
+  category = printf.replace_control_chars(slot.source.label())
+  "{slot.day()} {slot.date} {slot.time()} {category}: {reason_for(gap, slot.source)}\n"
 }
 
 fn count_line(filled_count: Int, slot_count: Int) -> Text {
   "Filled {filled_count.with_commas()} of {slot_count.with_noun("slot", "slots")}.\n"
 }
 
-fn reason_for(gap: Gap) -> Text {
-  if gap.usable_songs == 0 { return "the category has no usable song" }
+fn reason_for(gap: Gap, source: Source) -> Text {
+  if gap.usable_songs == 0 {
+    return match source {
+      :category(_) => "the category has no usable song"
+      :song(_) => "the song can't be used"
+    }
+  }
 
   total = gap.usable_songs.with_noun("song", "songs")
   rules = gap.ruled_out.map(((rule, count)) => "{rule.title} ({count.with_commas()} of {total})")
@@ -120,7 +125,7 @@ spec fn is_row_of(row: [Text], slot: Slot, at: Int, filled: Filled) -> Bool {
     and date == "{slot.date}"
     and day == slot.day().name
     and time == slot.time()
-    and category == slot.category
+    and category == slot.source.label()
     and match filled.log.slots.get(at) {
       some(some(song)) => id == song.id
         and title == song.title
@@ -130,6 +135,6 @@ spec fn is_row_of(row: [Text], slot: Slot, at: Int, filled: Filled) -> Bool {
         and voice == song.sound.voice
         and why_empty == ""
       else => (every cell in row[4..10] { cell == "" })
-        and any gap in filled.gaps { gap.at == at and why_empty == reason_for(gap) }
+        and any gap in filled.gaps { gap.at == at and why_empty == reason_for(gap, slot.source) }
     }
 }

@@ -4,7 +4,7 @@ import ./songs { Song }
 
 fn monday_slots(count: Int) -> List<Slot> {
   date = time.Date.read("2027-01-11") else panic("that's a date")
-  List.filled_by(count, at => Slot { date, hour: 6, minute: at * 5, category: "gold" })
+  List.filled_by(count, at => Slot { date, hour: 6, minute: at * 5, source: :category("gold") })
 }
 
 test "the log has a row for each slot, and says why one is empty" {
@@ -43,12 +43,13 @@ test "a slot that all three rules blocked names them all" {
   var filled = Filled(rules_of(tempo: 1, voice: 1, separation: 1), hand_filled(""))
   expect filled.try_add(song_of("Afm"))
   filled.leave_empty(["Afm", "Asm", "Asi"].map(id => song_of(id)))
-  expect reason_for(filled.gaps[0])
+  expect reason_for(filled.gaps[0], :category("gold"))
     == "blocked by artist separation (3 of 3 songs) and voice run (2 of 3 songs) and tempo run (1 of 3 songs)"
 }
 
-test "a category can't add a line to the summary, or send the terminal a command" {
-  slot = Slot { ..monday_slots(1)[0], category: "gold\n\u{1b}[2J" }
+test "a category or an id can't add a line to the summary, or send the terminal a command" {
+  name = "gold\n\u{1b}[2J"
+  slot = Slot { ..monday_slots(1)[0], source: each(Source.category(name), Source.song(name)) }
   text = summary([slot], [Gap { at: 0, usable_songs: 0, ruled_out: [] }])
   expect text.lines().size == 2 and not text.contains("\u{1b}")
 }
