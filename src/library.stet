@@ -134,7 +134,8 @@ fn SkipReason.evidence(self) -> Evidence {
 
 // Fails if a song may have been skipped because the server was down. It first sees that the server
 // is up, and then asks for each doubtful song again, so no single outage can pass both checks.
-pub fn Library.confirm_skips(self) {
+// `has_listed` is false if no list was asked for, and only changes the message.
+pub fn Library.confirm_skips(self, has_listed: Bool) {
   // Each song that was missing, bad or without an artist was asked for again, and still is.
   claim if succeeds {
     every id, reason in @skipped {
@@ -159,7 +160,7 @@ pub fn Library.confirm_skips(self) {
   if not @skipped.any((_, reason) => reason.evidence() is :may_be_down) { return }
 
   is_up = @known_song() is some(known) and @is_sent(known)
-  if not is_up { fail LibraryFailure { message: @outage_message() } }
+  if not is_up { fail LibraryFailure { message: @outage_message(has_listed) } }
 
   for id, reason in @skipped {
     if reason.evidence() is :may_be_down and @is_sent(id) {
@@ -171,8 +172,13 @@ pub fn Library.confirm_skips(self) {
 }
 
 // A server that has changed its replies won't recover by itself, so this gives an example of them.
-fn Library.outage_message(self) -> Text {
-  message = "the library server lists songs, but isn't sending them"
+fn Library.outage_message(self, has_listed: Bool) -> Text {
+  message = if has_listed {
+    "the library server lists songs, but isn't sending them"
+  } else {
+    "the library server isn't sending the songs that the clocks name"
+  }
+
   if @known_song() is not none { return message }
   for id, reason in @skipped {
     if reason is :bad_record(flaw) { return "{message} (for song \"{id}\", {flaw.problem})" }

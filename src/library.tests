@@ -181,7 +181,7 @@ test "a song that can't be used is skipped, and only asked for once" {
 fn confirm(replies: [Reply]) -> Exchange {
   exchange(replies, library => {
     for id in ["a", "b"] { _ = library.song(id) }
-    library.confirm_skips()
+    library.confirm_skips(has_listed: true)
     "confirmed"
   })
 }

@@ -129,7 +129,7 @@ fn fill_week(
 
   // Each song that was skipped has been checked for an outage.
   claim if succeeds {
-    any Library.confirm_skips(checked) returned _ { identical(checked.skipped, songs.skipped) }
+    any Library.confirm_skips(checked, _) returned _ { identical(checked.skipped, songs.skipped) }
   }
 
   var song_ids = Map<Category, List<Text>>()
@@ -154,7 +154,7 @@ fn fill_week(
   }
 
   filled = filler.fill(job, edit songs)
-  songs.confirm_skips()
+  songs.confirm_skips(has_listed: not job.song_ids.is_empty())
   filled
 }
 

@@ -192,8 +192,9 @@ test "a proxy that answers 404 for every song doesn't replace the old log" {
   })
 }
 
-test "no outage changes the log, whenever it comes and whatever it answers" {
-  (status, body) = each(
+// Returns a status and a body.
+fn each_outage_reply() -> (Int, Str) {
+  each(
     (404, "404 page not found"),
     (410, ""),
     (403, ""),
@@ -205,6 +206,10 @@ test "no outage changes the log, whenever it comes and whatever it answers" {
     (200, `{"title": "Noon", "artist": "The Wrens", "sound_code": 12}`),
     (200, `{"title": null, "artist": null, "sound_code": null}`),
   )
+}
+
+test "no outage changes the log, whenever it comes and whatever it answers" {
+  (status, body) = each_outage_reply()
   (start, length) = (each(0..10), each(1, 2, 3, 4, 99))
   with_station("gone+aFF+bSM", "cFF", () => {
     Peers.plan_outage(Outage { start, end: start + length, status, body })
@@ -715,6 +720,34 @@ test "a named song that's skipped leaves its slot empty" {
 
     expect saved_ids() == ["a", "", "b"]
     expect saved_rows()[1] == "2027-01-11,mon,00:20,song {id},,,,,,,the song can't be used"
+  })
+}
+
+test "if every slot names its song and the server sends none, the old log stays" {
+  (id, detail) = each(("gone", ""), ("t", ` (for song "t", its title isn't text)`))
+  with_slots(["\"song\": \"{id}\""], () => {
+    Peers.script("t", [`{"title": 503}`])
+    expect run_command(command) == CommandResult {
+      exit_code: 3,
+      stderr: "logfill: the library server isn't sending the songs that the clocks name{detail}\n",
+    }
+
+    expect read_file("log.csv") == old_log
+  })
+}
+
+test "no outage empties a named song's slot, though no list is asked for" {
+  (status, body) = each_outage_reply()
+  (start, length) = (each(0..6), each(1, 2, 3, 99))
+  with_slots([song_t, `"song": "gone"`, `"song": "a"`], () => {
+    Peers.plan_outage(Outage { start, end: start + length, status, body })
+    exit_code = run_command(command).exit_code
+    if exit_code == 1 {
+      expect saved_ids() == ["t", "", "a"]
+    } else {
+      expect exit_code == 3 and read_file("log.csv") == old_log
+      expect Peers.requests.size > start  // It only stops for an outage that it met.
+    }
   })
 }
 
