@@ -137,6 +137,7 @@ for after, out in itertools.product(names, names):
     run = run_program(subprocess.PIPE, datetime.date(2027, 1, 18), ["--after", after, "--out", out])
     assert run.returncode == 2 and "--out is last week's log" in run.stderr, run
     assert pathlib.Path(after).read_bytes() == saved
+os.remove("hard.csv")  # Otherwise the runtime may warn that the next save leaves it stale.
 
 tight = {"clocks": clocks_of(["hits", "gold", "gold"] * 4), "rules": rules_of(separation=24)}
 assert count_empty(fill("tight rules, not going back", songs, **tight, max_steps_back=0)) > 0
