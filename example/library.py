@@ -28,6 +28,11 @@ def make_songs(category_sizes, artist_count):
     }
 
 
+def example_songs():
+    theme = {"title": "High Noon", "artist": "The Swifts", "sound_code": "SI"}  # in no category
+    return {**make_songs({"hits": 20, "gold": 150}, artist_count=40), "noon-theme": theme}
+
+
 class Handler(http.server.BaseHTTPRequestHandler):
     protocol_version = "HTTP/1.1"
     disable_nagle_algorithm = True
@@ -38,7 +43,7 @@ class Handler(http.server.BaseHTTPRequestHandler):
         url = urllib.parse.urlsplit(self.path)
         if url.path == "/songs":
             [category] = urllib.parse.parse_qs(url.query)["category"]
-            ids = [song_id for song_id, song in songs.items() if song["category"] == category]
+            ids = [song_id for song_id, song in songs.items() if song.get("category") == category]
             self.reply({"songs": ids} if ids else None)
         else:
             self.reply(songs.get(urllib.parse.unquote(url.path[len("/songs/"):])))
@@ -63,5 +68,5 @@ def serve(port, songs):
 
 
 if __name__ == "__main__":
-    serve(int(sys.argv[1]), make_songs({"hits": 20, "gold": 150}, artist_count=40))
+    serve(int(sys.argv[1]), example_songs())
     time.sleep(60)

@@ -25,6 +25,17 @@
       ]
     },
     {
+      "hours": [12],
+      "slots": [
+        {"minute": 0, "song": "noon-theme"},
+        {"minute": 10, "category": "gold"},
+        {"minute": 20, "category": "gold"},
+        {"minute": 30, "category": "hits"},
+        {"minute": 40, "category": "gold"},
+        {"minute": 50, "category": "gold"}
+      ]
+    },
+    {
       "slots": [
         {"minute": 0, "category": "hits"},
         {"minute": 10, "category": "gold"},

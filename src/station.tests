@@ -6,7 +6,8 @@ test "the example is read" {
   expect station.rules == Rules { max_tempo_run: 2, max_voice_run: 3, artist_separation: 8 }
   expect station.max_steps_back == 200
   expect station.codebook.read("SI") == Sound { tempo: "slow", voice: "instrumental" }
-  expect station.clocks.map(clock => clock.slots.size) == [4, 6]
+  expect station.clocks.map(clock => clock.slots.size) == [4, 6, 6]
+  expect station.clocks[1].slots[0].song == "noon-theme"
 }
 
 // Returns what's wrong with the example after one edit.

@@ -68,7 +68,8 @@ def check_slots(rows, clocks, week):
         for clock in clocks:
             if day in clock.get("days", [day]) and hour in clock.get("hours", [hour]):
                 for slot in clock["slots"]:
-                    expected.append((str(date), day, f"{hour:02}:{slot['minute']:02}", slot["category"]))
+                    label = slot.get("category") or f"song {slot['song']}"
+                    expected.append((str(date), day, f"{hour:02}:{slot['minute']:02}", label))
                 break
     assert [(row["date"], row["day"], row["time"], row["category"]) for row in rows] == expected
 
@@ -77,6 +78,9 @@ def check_songs(rows, songs, sound_codes):
     for row in rows:
         if row["song_id"]:
             song = songs[row["song_id"]]
+            if row["category"].startswith("song "):
+                song = {**song, "category": f"song {row['song_id']}"}
+            assert "category" in song, row
             assert song.items() <= row.items(), row
             assert sound_codes[song["sound_code"]].items() <= row.items(), row
 
@@ -115,7 +119,7 @@ def rules_of(separation):
     return {"max_tempo_run": 2, "max_voice_run": 3, "artist_separation": separation}
 
 
-songs = library.make_songs({"hits": 20, "gold": 150}, artist_count=40)
+songs = library.example_songs()
 rows = fill("the example", songs)
 assert len(rows) == 153 * 6 + 15 * 4 and count_empty(rows) == 0
 assert {row["song_id"] for row in rows} == set(songs), "a song never got its turn"
@@ -146,6 +150,12 @@ assert count_empty(fill("tight rules, going back", songs, **tight, max_steps_bac
 # Forty artists can't be kept sixty slots apart, so a third of the slots use up the whole limit.
 hopeless = {**tight, "rules": rules_of(separation=60)}
 assert count_empty(fill("hopeless rules", songs, **hopeless, max_steps_back=200)) > 600
+
+# Going back clears the way for a record of the week, which gold also lists, every third hour.
+[clock] = clocks_of(["hits", "gold", "gold"] * 4)
+promised = {"hours": list(range(0, 24, 3)), "slots": [{"minute": 0, "song": "gold-7"}, *clock["slots"][1:]]}
+assert count_empty(fill("a promised song, not going back", songs, clocks=[promised, clock], max_steps_back=0)) > 0
+assert count_empty(fill("a promised song, going back", songs, clocks=[promised, clock])) == 0
 
 # Fast songs are passed over so often that hundreds wait at the front of gold's rotation.
 songs = library.make_songs({"gold": 3000, "dance": 300}, artist_count=1000)
@@ -202,3 +212,20 @@ assert run.returncode == 0 and run.stdout == "Filled 10,080 of 10,080 slots.\n",
 assert pathlib.Path("log.csv").read_bytes() == saved
 assert sorted(run.stderr.splitlines()) == sorted(lines)
 assert all(path in fetched or path.startswith("/songs/bad-") for path in server.paths)
+
+# Every minute of the week names a song of its own.
+songs = library.make_songs({"gold": 7 * 24 * 60}, artist_count=1)
+for at, song in enumerate(songs.values()):
+    song.update(artist=f"Artist {at % 252}", sound_code=["FF", "SM"][at % 2])
+ids = iter(songs)
+all_named = {
+    "clocks": [
+        {"days": [day], "hours": [hour], "slots": [{"minute": at, "song": next(ids)} for at in range(60)]}
+        for day, hour in itertools.product(["mon", "tue", "wed", "thu", "fri", "sat", "sun"], range(24))
+    ],
+    "rules": rules_of(separation=200),
+}
+rows = None
+for name in ["the largest week, all named", "the largest week, all named, after another"]:
+    rows = fill(name, songs, after=rows, **all_named)
+    assert [row["song_id"] for row in rows] == list(songs) and len(server.paths) == len(songs)
