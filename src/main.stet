@@ -123,6 +123,13 @@ fn fill_week(
     identical(songs.codebook, old songs.codebook) and is_filled_from(songs, slots, result)
   }
 
+  claim if succeeds { keeps_named_songs(slots, result) }
+
+  // A list is only asked for if a slot has that category.
+  claim before Library.song_ids(_, asked) {
+    any slot in slots { slot.source is :category(name) and name == asked }
+  }
+
   // The limit on going back is the station's, and there's one search to spend it on.
   claim filler.fill.calls.size <= 1
   claim before filler.fill<Library>(job, _) { job.max_steps_back == setup.max_steps_back }
@@ -177,6 +184,7 @@ fn run(options: Options) -> Bool {
         clocks.is_week_of(slots, setup.clocks, options.week)
           and filled.log.rules == setup.rules
           and identical(songs.codebook, setup.codebook)
+          and keeps_named_songs(slots, filled)
           and report.spells_log(text, slots, filled)
       }
     }
@@ -242,6 +250,13 @@ spec fn is_filled_from(songs: Library, slots: [Slot], filled: Filled) -> Bool {
           job.song_ids.get(name) is some(ids) and was_listed(name, ids)
         }
     }
+  }
+}
+
+// A slot that names its song has that one or none.
+spec fn keeps_named_songs(slots: [Slot], filled: Filled) -> Bool {
+  every at, slot in slots {
+    if slot.source is :song(id) and filled.log.slots.get(at) is some(some(song)) { song.id == id }
   }
 }
 
