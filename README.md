@@ -62,7 +62,19 @@ The run is refused if last week's log isn't UTF-8 CSV, doesn't have each of the 
 | `sound_codes` | Each code, with its tempo and voice type |
 | `rules` | `max_tempo_run` and `max_voice_run` are the most slots in a row that may share one. `artist_separation` is the fewest slots between two songs by one artist |
 | `max_steps_back` | The limit on going back. Each blocked slot gets the whole of it. Reopening one earlier slot is one step, so going back ten slots takes ten. With 0, it never goes back |
-| `clocks` | Each clock lists an hour's song `slots`, by `minute` and `category`. It can be limited to some `days` and `hours`. An hour follows the first clock that covers it, and has no song slots if none does |
+| `clocks` | Each clock lists an hour's song `slots`, each with a `minute` and either a `category` or a `song`. It can be limited to some `days` and `hours`. An hour follows the first clock that covers it, and has no song slots if none does |
+
+### A slot that names its song
+
+For a show's opening song or a record of the week, give the song's id in place of a category. The example station opens every noon hour this way:
+
+    {"minute": 0, "song": "noon-theme"}
+
+The slot is for that song in every hour that follows the clock, and never gets another. The log and the summary give its category as `song noon-theme`. The song needn't be in any category. If it is in one, the slot takes no turn there, but with `--after` next week the song counts as played.
+
+The rules hold for a named song too. Going back changes earlier slots to make room for it, and if that fails, its slot is left empty with the rule that blocked it. So keep slots that name one artist's songs as far apart as the artist separation asks. A wide separation may need a higher `max_steps_back`, above all if a category also lists the song: in one week with a separation of 24, 200 steps left 11 of 28 such slots empty, and 1,000 filled them all.
+
+If the song is skipped, its slots are left empty with the reason "the song can't be used". The check for an outage, below, still applies. So if the station's only slot names a song that's missing, the run fails and saves nothing.
 
 ## The library server
 
@@ -96,10 +108,11 @@ The proofs run from the settings in the station file and the server's replies to
 | The log never breaks the station's tempo run, voice run or artist separation rule, across hours and days. An empty slot counts as a slot | Which spellings of a name count as one artist. Only two that are identical are proved to be one |
 | With `--after`, no new slot breaks those rules when they're counted on from the rows that were read from that file, and going back never changes those rows. Each row has the sound that the station file gives its code today. Without `--after`, there are no such rows | Reading the file: that the rows have what's in its cells, that a mistake is refused, and the line for an undefined code. That a row causes no request |
 | Checking a song against the latest slots gives the same answer as counting from the start of the log, or of last week's | |
-| Each rotation starts with the songs that are in none of last week's rows, in the listed order from just after the category's last song there that it still lists. The others follow by their last play | That turns are then taken in that order, even when going back, so that a song that wasn't played gets its first turn before any that was |
+| Each category's rotation starts with the songs that are in none of last week's rows, in the listed order from just after the category's last song there that it still lists. The others follow by their last play | That turns are then taken in that order, even when going back, so that a song that wasn't played gets its first turn before any that was |
 | Reading a sound code accepts exactly the defined codes. Each song has the artist and the code that the server sent, and the tempo and voice type that the station defined for that code | That a request names the right song |
-| Each song is one that the server listed for its slot's category | That a request names the right category, and that the longest-rested song goes first |
-| A slot is only empty if each song of its category was skipped, or would break a rule after the slots that are before it in the saved log and last week's | |
+| In a slot with a category, each song is one that the server listed for it. A list is only asked for if a slot has that category | That a request names the right category, and that the longest-rested song goes first |
+| A slot that names its song has that song or is empty | That it takes no turn in a category, and that its category is written as `song` and the id |
+| A slot is only empty if the song that it names, or each song of its category, was skipped, or would break a rule after the slots that are before it in the saved log and last week's | |
 | The slots that are listed as empty are exactly the empty ones. Each has every rule that blocked one of its songs, and no other | The wording of the reason and of the summary's lines, the order of the rules, and that no song is counted twice |
 | Going back from a blocked slot takes no more steps than the station's limit, and can't loop without taking any. A slot is only given up when the limit is used up, or the search finds no earlier slot to blame | That it blames the right slots, and so finds a full log whenever one exists, given enough steps. Small weeks are compared with trying every log. That it spends no step on a song that would fail in the same way as one it has tried |
 | A song is only skipped for an id that can't go in a request, or if the reply said that it's missing, was a bad record, or had no artist or no defined code. The reason that's noted for it is true. A song with a bad record is never played, and no request is made for such an id | Which ids those are. The line on standard error, and that, without `--after`, the log is the same as if the song weren't listed |
