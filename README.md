@@ -100,26 +100,53 @@ Apart from waiting on the request limit, a week that can be filled takes about a
 
 ## What's proved, and what's tested
 
-The proofs run from the settings in the station file and the server's replies to the text that's saved. They're about runs that finish: they don't show that the program can't crash.
+The proofs run from the station file and the server's replies to the text that's saved. They say what's true of a log if one is saved. They don't show that a run won't crash, or refuse good input.
 
-| Proved | Where the proof stops. This part is only tested |
+Three things that many of the proofs rely on are only tested:
+
+- **Which spellings are one artist.** Only names that are identical are proved to be one.
+- **That a request asks for the right song or category.** The proofs take each reply to be about the one that was meant.
+- **Putting a finding into words.** That covers the reason for an empty slot, the summary's lines, and every message on standard error.
+
+[REVIEWS.md](REVIEWS.md) has cases where the first of those, and keeping to the request limit, went wrong.
+
+### The rules
+
+| Proved | Only tested |
 |-|-|
-| The saved log has one row for each slot that the clocks mark in the week that was asked for, in on-air order. It's CSV that reads back as the log that was worked out, once the ' is taken from before a cell that could run as a formula, and it's only saved after that's done | The heading, and how a time is written |
-| The log never breaks the station's tempo run, voice run or artist separation rule, across hours and days. An empty slot counts as a slot | Which spellings of a name count as one artist. Only two that are identical are proved to be one |
-| With `--after`, no new slot breaks those rules when they're counted on from the rows that were read from that file, and going back never changes those rows. Each row has the sound that the station file gives its code today. Without `--after`, there are no such rows | Reading the file: that the rows have what's in its cells, that a mistake is refused, and the line for an undefined code. That a row causes no request |
+| The log never breaks the tempo run, voice run or artist separation rule, across hours and days. An empty slot counts as a slot | |
+| With `--after`, no new slot breaks those rules, counting on from last week's rows. Those rows never change, and their codes mean what the station file says today. Without `--after`, the week starts afresh | That the rows are read correctly from the file, that a mistake in it is refused, and that a row causes no request |
 | Checking a song against the latest slots gives the same answer as counting from the start of the log, or of last week's | |
-| Each category's rotation starts with the songs that are in none of last week's rows, in the listed order from just after the category's last song there that it still lists. The others follow by their last play | That turns are then taken in that order, even when going back, so that a song that wasn't played gets its first turn before any that was |
-| Reading a sound code accepts exactly the defined codes. Each song has the artist and the code that the server sent, and the tempo and voice type that the station defined for that code | That a request names the right song |
-| In a slot with a category, each song is one that the server listed for it. A list is only asked for if a slot has that category | That a request names the right category, and that the longest-rested song goes first |
-| A slot that names its song has that song or is empty | That it takes no turn in a category, and that its category is written as `song` and the id |
-| A slot is only empty if the song that it names, or each song of its category, was skipped, or would break a rule after the slots that are before it in the saved log and last week's | |
-| The slots that are listed as empty are exactly the empty ones. Each has every rule that blocked one of its songs, and no other | The wording of the reason and of the summary's lines, the order of the rules, and that no song is counted twice |
-| Going back from a blocked slot takes no more steps than the station's limit, and can't loop without taking any. A slot is only given up when the limit is used up, or the search finds no earlier slot to blame | That it blames the right slots, and so finds a full log whenever one exists, given enough steps. Small weeks are compared with trying every log. That it spends no step on a song that would fail in the same way as one it has tried |
-| A song is only skipped for an id that can't go in a request, or if the reply said that it's missing, was a bad record, or had no artist or no defined code. The reason that's noted for it is true. A song with a bad record is never played, and no request is made for such an id | Which ids those are. The line on standard error, and that, without `--after`, the log is the same as if the song weren't listed |
-| Fetching a song only stops the run if the request failed, or the reply couldn't be read or had none of the three fields | That a reply can be read whatever values its fields hold |
-| If a song was missing, bad or without an artist, then before the log is saved the server has sent a good record with an artist, and after that the song was asked for again and was still one of those three | That this tells an outage from a song that's gone. The retries, and that a song isn't otherwise fetched again while it's remembered |
-| Every request goes through one client, which is given the station's request limit | That the client keeps to it, counting retries |
-| The rules, limits, codes and clocks that are used are the ones in the station file | That a mistake in the file is refused, and the message for it |
-| Saving the log at `--out` is the only change to any file, and it's only done once the system has said that `--out` isn't the same file as last week's log | That the system sees through links. That a failed or killed run leaves the old log or a whole new one, and the exit codes |
+| The rules, limits, codes and clocks are the ones in the station file | That a mistake in the file is refused |
+| A sound code is accepted if the station defined it, and no other text is | |
+| Each song has the artist and the code that the server sent, and the station's tempo and voice type for that code | |
 
-A few assumptions are checked as the program runs, and it stops without saving if one is false. One is that the search's positions in its lists are in range.
+### Choosing songs
+
+| Proved | Only tested |
+|-|-|
+| A slot with a category only gets a song that the server listed for it. A list is only asked for if a slot has that category | |
+| A slot that names its song has that song or is empty | That it takes no turn in a category |
+| Each rotation starts with the songs that weren't played last week, going on down its list from where last week left off. The others follow, longest rested first | That its list is in the server's order, with each song once. That songs then take their turns in the rotation's order, even when going back |
+| A slot is only empty if every song that it could have was skipped, or would break a rule after the slots before it | |
+| The program notes every empty slot, and no filled one. For each, it finds exactly the rules that blocked its songs | That the log and the summary then show all of that, with the rule that blocked most first, and no song counted twice |
+| Going back from a blocked slot never takes more steps than the limit, and can't loop without taking any. It only gives up at the limit, or when it finds no earlier slot to blame | That it finds the slots to blame, and so fills the week whenever that can be done, given enough steps. Small weeks are compared with trying every log. That it wastes no step on a song that would fail like one it has tried |
+
+### Asking the server
+
+| Proved | Only tested |
+|-|-|
+| A song is only skipped for one of the reasons under "The library server", and the reason that's noted is true. A song with a bad record is never played. Nothing is sent for an id that can't go in a request | Which ids can't go in a request. That, without `--after`, the log is the same as if the song weren't listed |
+| Fetching a song only stops the run if the request failed, or the reply couldn't be read or had none of the three fields | That a reply can be read whatever values its fields hold |
+| If a song was missing, bad or without an artist, the log is only saved after the check for an outage: the server sends a good record with an artist, and then that song is asked for again, with no better result | That this tells an outage from a song that's gone. That a song isn't otherwise fetched again while it's remembered |
+| Every request goes through one HTTP client, which is given the station's request limit | That the client keeps to the limit, and its retries |
+
+### Saving the log
+
+| Proved | Only tested |
+|-|-|
+| The log has one row for each slot that the clocks mark in that week, in on-air order | The heading, and how a slot's time and category are written |
+| It's only saved once the whole week is worked out. Its CSV reads back as that week, apart from the ' before a cell that could run as a formula | That a failed or killed run leaves the old log or a whole new one, and the exit codes |
+| Saving at `--out` is the only change to any file. Before that, the run checks that `--out` isn't last week's log | That the check sees through links, and that `--out` can't be the station file |
+
+A few assumptions are checked as the program runs, such as that the search stays inside its lists. If one is false, the run stops without saving.
