@@ -31,7 +31,7 @@ All of it ran the built program against a stand-in server.
 
 Each of these was seen, and could hurt, though it may be what's wanted.
 
-- **Last week's log may be cut short without a warning.** With the first 500 of the example's 979 lines, the run exits 0, and Artist 2 plays on Monday 3 slots after Sunday's play, where 8 are asked for. A last row that's cut inside a cell is accepted too.
+- **Last week's log may be cut short without a warning.** With the first 500 of the example's 979 lines, the run exits 0, and only 3 slots separate Artist 2's plays on Sunday and Monday, where 8 are asked for. A last row that's cut inside a cell is accepted too.
 - **Some server faults pass the check for an outage.** If every record loses its `sound_code`, as when the field is renamed, or the lists come back empty, a log of empty slots is saved, with exit code 1. One good song is also enough: if a named song is sent and all of gold gets a 404, the log is saved with gold's slots empty.
 - **A named song loses to the slots before it** (the first open question in NOTES.md), and more steps may not help. With `hits-3` at noon in the example station and a separation of 24, 3 of its 7 slots were empty at 200 steps, and 4 at 1,000,000. A song that's named every hour, with 12 slots an hour and a separation of 20, misses every other hour, and the station file isn't refused.
 - **One song can still stop the week,** with exit code 3: a Latin-1 byte in its title, or a 403 or a 500 for it alone. So does a missing song in a station's only slot (the second open question).
