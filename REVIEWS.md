@@ -38,3 +38,42 @@ Each of these was seen, and could hurt, though it may be what's wanted.
 - **A reply that's cut off isn't tried again if it had no Content-Length.** The run exits 3 at once. With a length, it's retried.
 - **A week that can be filled may take far more than README.md's "about a second".** With 90% of 50,000 songs FF, 2,016 slots took 4 s and 14,269 requests, which is 5 minutes at the example's limit. With those songs listed first, it took 13 s and 46,561 requests.
 - **An id that a spreadsheet changed from 007 to 7** counts as not played, as README.md warns. Sunday's last song then opened Monday, with a separation of 0.
+
+## 2027-01-07, a second review, at 99f7154
+
+One new bug, which only shows over several weeks. The code is as it was in the review above, so its two bugs are still open.
+
+### What was tried
+
+All of it ran the built program against a stand-in server.
+
+- Up to 104 weeks in a row by `--after`, with libraries that are even or lopsided, and listed at random, by artist or by sound code.
+- 1,500 random stations of 168 to 1,008 slots, for two weeks each, with 1 to 200 steps and named songs. No rule was broken, and each empty slot's rules and counts were right.
+- About 40 kinds of reply and connection, such as redirects, gzip, chunks, huge bodies, stalls, Retry-After and idle connections that close. The request limit held through retries, and over a 70-second period.
+- Ids like file paths and URLs, other names for `--out`, signals, slow readers of the output, leap days, and weeks that don't start on Monday.
+- 4,761 pairs of characters that differ in case, width or composition. Five were told apart, all like bug 1 above. One is the wide backtick, U+FF40, against the plain one.
+
+### Bugs
+
+**1. Some of a category's songs are never played, however many weeks go by.**
+
+- Input: three gold slots on Monday, both runs limited to 2, a separation of 1, and 10 steps. Gold lists a, b, c, d and e (all FF) and then f (SM), by six different artists. Run week after week, each with `--after` the log before.
+- Right: e is played by the third week or so. It has never played, and it fits that week's first slot. README.md says that the program "plays the longest-rested song that fits", and that "a category that's too large for one week is worked through over several". The ticket that added `--after` promises that too, and was filed because half of gold never played.
+- Seen: a, b, f, then c, d, f, and then a, b, f again, so those two weeks repeat for ever. Each run exits 0 with no warning.
+- At full size: 12 gold slots every hour, a tempo run of 1, a voice run of 3, a separation of 8, and 200 steps. Gold lists 4,000 FF and then 4,000 SM, all by different artists. After 104 weeks, the last 1,984 FF songs hadn't been played once, while the first was played every other week.
+- It doesn't take a sorted list. With the example's seven codes drawn at random, runs of 2 and 3, and 20 songs for three slots a week, 15 of 60 libraries fell into a cycle that leaves songs out. The example station did play all of gold within 20 weeks, with each of 12 libraries of 2,000 or 5,000 songs.
+- The small case follows that ticket's order for a rotation exactly, and rule 11 holds. So the order and the promise disagree, and the owner may want a say in the fix.
+
+### For the owner to decide
+
+Each of these was seen, and could hurt, though it may be what's wanted.
+
+- **A forgotten `--after` can lose last week's log.** With last week's file as `--out`, the new week replaces it, hand-filled rows and all, with exit code 0. So does `cat last.csv | logfill … --after /dev/stdin --out last.csv`, despite rule 12.
+- **Two runs in a row go over the server's limit,** since each counts only its own requests. README.md's two weeks in a row sent 73 requests in one second, where the limit is 50.
+- **A song that's in two categories can come back very soon.** In the example station, with the hits also at the top of gold, hits-0 played at 00:00 and 01:40. Twenty repeats had at most 12 slots between them, where otherwise the closest has 20.
+- **One named song can make the run fetch a whole category.** Take 12 slots an hour, 20,000 gold songs spread evenly over the example's codes, both runs limited to 1, and a separation of 8. That takes 2,025 requests. With an FF song named in each hour's last slot, it took 20,002, and 440 s at the example's limit. It's as many with only the voice run at 1. Every slot was filled.
+- **A reply has 10 seconds to arrive,** which README.md doesn't say, and the station can't change. A category whose list takes 11 s always ends the run with exit code 3. So does a redirect for one song.
+- **A long Retry-After is waited out in silence.** Asked to wait 25 hours, the run printed nothing in the 200 s before it was stopped.
+- **A `--out` in a folder that doesn't exist is only found at the end,** after every request has been made.
+- **`"clocks": []` is accepted,** and saves a log with only its heading, with exit code 0.
+- **When the clocks change,** the log has songs for the hour that's skipped. If staff add rows for the hour that's repeated, with 01:00 after 01:50, next week's run refuses the log.
