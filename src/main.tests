@@ -19,13 +19,17 @@ shared type FakeLibrary {
   asked_for: Set<Text> = Set(),  // categories and ids
   outage: Outage? = none,
   // Replies that take the place of those, by category or id. The last of each is repeated.
-  scripts: Map<Text, List<Text>> = Map(),
+  scripts: Map<Text, List<FakeResponse>> = Map(),
 }
 
 fn FakeLibrary.plan_outage(edit self, outage: Outage) { @outage = outage }
 
 fn FakeLibrary.script(edit self, take name: Text, take bodies: List<Text>) {
-  @scripts[name] = bodies
+  @scripts[name] = bodies.map(body => FakeResponse { body })
+}
+
+fn FakeLibrary.script_replies(edit self, take name: Text, take replies: List<FakeResponse>) {
+  @scripts[name] = replies
 }
 
 FakeLibrary is Peers {
@@ -37,8 +41,8 @@ FakeLibrary is Peers {
 
     name = request.query.get("category") else request.route.last() else ""
     @asked_for.add(name)
-    if edit @scripts.get(name) is some(bodies) {
-      return FakeResponse { body: if bodies.size > 1 { bodies.remove(0) } else { bodies[0] } }
+    if edit @scripts.get(name) is some(replies) {
+      return if replies.size > 1 { replies.remove(0) } else { replies[0] }
     }
 
     match request.route {
@@ -786,5 +790,71 @@ test "a slot needs either a category or a song, whose id is text that isn't blan
     expect run_command(command)
       == CommandResult { exit_code: 2, stderr: "logfill: in the station file, {message}\n" }
     expect Peers.requests.is_empty() and read_file("log.csv") == old_log
+  })
+}
+
+// ## Songs that are refused, or aren't UTF-8
+
+const refused = FakeResponse { status: 403 }
+const dusk_record = `{"title": "Dusk", "artist": "The Larks", "sound_code": "SM"}`
+
+// Its title is "Café" in Latin-1.
+fn latin_1() -> FakeResponse {
+  FakeResponse { binary_body: dusk_record.bytes.replace("Dusk", ['C', 'a', 'f', 0xe9]) }
+}
+
+fn expect_old_log_stays(message: Str) {
+  expect run_command(command) == CommandResult { exit_code: 3, stderr: "logfill: {message}\n" }
+  expect read_file("log.csv") == old_log
+}
+
+test "a song that isn't UTF-8 or gets a 403 is skipped, as a missing one is" {
+  (reply, why) = each(
+    (latin_1(), "its record isn't UTF-8"),
+    (refused, "the library server refused it with a 403"),
+  )
+  with_birds(() => {
+    Peers.script_replies("b", [reply])
+    expect run_command(command)
+      == CommandResult { stdout: all_filled, stderr: "logfill: skipped song \"b\": {why}\n" }
+    expect saved_ids() == ["a", "c", "d"] and Peers.requests.size == 7
+  })
+}
+
+test "such a song that's sent when it's asked for again was an outage" {
+  with_birds(() => {
+    Peers.script_replies("b", [each(refused, latin_1()), FakeResponse { body: dusk_record }])
+    expect_old_log_stays(
+      `the library server didn't send song "b" at first, so it may have been down`
+    )
+  })
+}
+
+test "if every song is like that, the old log stays" {
+  (reply, why) = each(
+    (latin_1(), "its record isn't UTF-8"),
+    (refused, "the library server refused it with a 403"),
+  )
+  with_birds(() => {
+    for id, _ in birds { Peers.script_replies(id, [reply]) }
+    expect_old_log_stays(
+      "the library server lists songs, but isn't sending them (for song \"a\", {why})"
+    )
+  })
+}
+
+test "any other failure for a song, or either of those for a list, stops the run" {
+  (name, reply, message) = each(
+    ("b", FakeResponse { status: 500 }, `can't fetch song "b"`),
+    ("b", FakeResponse { ..latin_1(), status: 500 }, `can't fetch song "b"`),
+    ("b", FakeResponse { status: 401 }, `can't fetch song "b"`),
+    ("gold", refused, `can't list category "gold"`),
+    ("gold", latin_1(), `can't list category "gold"`),
+  )
+  with_birds(() => {
+    Peers.script_replies(name, [reply])
+    result = run_command(command)
+    expect result.exit_code == 3 and result.stderr.contains(message)
+    expect read_file("log.csv") == old_log
   })
 }
