@@ -10,7 +10,7 @@ import ./samples { Artist }
 with scenarios
 
 // The requests from number `start` up to `end` get this reply, whatever they ask for.
-data Outage { start: Int, end: Int, status: Int, body: Text }
+data Outage { start: Int, end: Int, reply: FakeResponse }
 
 // A category's name is its songs' ids with a + between them. An id is the song's artist, which is
 // one letter, and then its sound code. The song "gone" is listed, but isn't there.
@@ -36,7 +36,7 @@ FakeLibrary is Peers {
   fn respond(edit self, request: PeerRequest) -> FakeResponse {
     @requests.push(request.at)
     if @outage is some(outage) and outage.start <= @requests.size - 1 < outage.end {
-      return FakeResponse { status: outage.status, body: outage.body }
+      return outage.reply
     }
 
     name = request.query.get("category") else request.route.last() else ""
@@ -196,9 +196,10 @@ test "a proxy that answers 404 for every song doesn't replace the old log" {
   })
 }
 
-// Returns a status and a body.
-fn each_outage_reply() -> (Int, Str) {
-  each(
+fn each_outage_reply() -> FakeResponse {
+  if each(false, true) { return latin_1() }
+
+  (status, body) = each(
     (404, "404 page not found"),
     (410, ""),
     (403, ""),
@@ -210,13 +211,14 @@ fn each_outage_reply() -> (Int, Str) {
     (200, `{"title": "Noon", "artist": "The Wrens", "sound_code": 12}`),
     (200, `{"title": null, "artist": null, "sound_code": null}`),
   )
+  FakeResponse { status, body }
 }
 
 test "no outage changes the log, whenever it comes and whatever it answers" {
-  (status, body) = each_outage_reply()
+  reply = each_outage_reply()
   (start, length) = (each(0..10), each(1, 2, 3, 4, 99))
   with_station("gone+aFF+bSM", "cFF", () => {
-    Peers.plan_outage(Outage { start, end: start + length, status, body })
+    Peers.plan_outage(Outage { start, end: start + length, reply })
     exit_code = run_command(command).exit_code
     if exit_code == 0 {
       expect saved_rows().map(row => row.replace("gone+", "")) == changed_monday
@@ -741,10 +743,10 @@ test "if every slot names its song and the server sends none, the old log stays"
 }
 
 test "no outage empties a named song's slot, though no list is asked for" {
-  (status, body) = each_outage_reply()
+  reply = each_outage_reply()
   (start, length) = (each(0..6), each(1, 2, 3, 99))
   with_slots([song_t, `"song": "gone"`, `"song": "a"`], () => {
-    Peers.plan_outage(Outage { start, end: start + length, status, body })
+    Peers.plan_outage(Outage { start, end: start + length, reply })
     exit_code = run_command(command).exit_code
     if exit_code == 1 {
       expect saved_ids() == ["t", "", "a"]
@@ -856,5 +858,62 @@ test "any other failure for a song, or either of those for a list, stops the run
     result = run_command(command)
     expect result.exit_code == 3 and result.stderr.contains(message)
     expect read_file("log.csv") == old_log
+  })
+}
+
+// No byte from 0x80 up is UTF-8 by itself.
+type HighByte = u8 where it >= 0x80
+
+type Mishap =
+  | refusal(body: List<u8>)
+  | stray_byte(at: u8, byte: HighByte)  // anywhere in a good record
+  | noise(before: List<u8>, after: List<u8>)
+
+fn Mishap.reply(self) -> FakeResponse {
+  match self {
+    :refusal(body) => FakeResponse { status: 403, binary_body: body }
+    :stray_byte(at, byte) => {
+      var body = copy dusk_record.bytes
+      body.insert(at % (body.size + 1), byte)
+      FakeResponse { binary_body: body }
+    }
+    :noise(before, after) => FakeResponse { binary_body: before + [0xff] + after }
+  }
+}
+
+test "whichever songs are refused or garbled, and however, the run goes as if they were missing" (
+  mishaps: [Mishap?; 5],
+) {
+  with_birds(() => {
+    ids = birds.keys()
+    for at, mishap in mishaps {
+      if mishap is not none {
+        Peers.script_replies(ids[at], [FakeResponse { status: 404 }])
+      }
+    }
+
+    expected = run_command(command)
+    (expected_log, expected_requests) = (read_file("log.csv"), Peers.requests.size)
+    expect (expected.exit_code == 3) == mishaps.all(mishap => mishap is not none)
+
+    var lines = copy expected.stderr
+    for at, mishap in mishaps {
+      drawn = mishap else continue
+      Peers.script_replies(ids[at], [drawn.reply()])
+      why = if drawn is :refusal(_) {
+        "the library server refused it with a 403"
+      } else {
+        "its record isn't UTF-8"
+      }
+
+      song = "song \"{ids[at]}\""
+      lines = lines.replace("{song}: the library server has no such song", "{song}: {why}")
+    }
+
+    write_file("log.csv", old_log)
+    result = run_command(command)
+    expect result.exit_code == expected.exit_code and result.stdout == expected.stdout
+    expect read_file("log.csv") == expected_log and Peers.requests.size == 2 * expected_requests
+    if result.exit_code != 3 { expect result.stderr == lines }
   })
 }
