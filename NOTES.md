@@ -13,7 +13,7 @@
 6. A run never sends the library server more requests than its limit allows.
 7. A run that fails never leaves me with half a log.
 8. A run never replaces my log with one whose slots are empty because the server was down, or was sending only bad records.
-9. One song's bad record or unusable id costs me only that song, and I'm told which it is and why.
+9. One song's bad or refused record, or its unusable id, costs me only that song, unless the server may have been down. I'm told which it is and why.
 10. Counted on from last week's log, no new slot breaks the tempo run, voice run or artist separation rule.
 11. In each category, a song that wasn't played last week gets its first turn before any that was.
 12. No run changes last week's log.
@@ -33,12 +33,12 @@
 - Sound codes have to match exactly, in case and spacing. A song whose title is null or left out is still played.
 - Every day has 24 hours by the wall clock, even when the clocks change.
 - The station file is refused if it has an unknown field, a code that's defined twice, or a clock that gets no hour.
-- A category that the server answers with 404 stops the run, since it's probably misspelled. One with no songs just leaves its slots empty.
-- A song's reply that isn't a JSON object, has none of the three fields, or has one of them twice, counts as the server failing, and stops the run. So does a category's list that holds anything but text.
+- A category that the server answers with 404 stops the run, since it's probably misspelled. So does one whose list gets a 403 or isn't UTF-8. One with no songs just leaves its slots empty.
+- A song's reply that's UTF-8 but isn't a JSON object, has none of the three fields, or has one of them twice, counts as the server failing, and stops the run. So does a category's list that holds anything but text.
 - A null field counts as being there. So a reply such as `{"title": null}` is a song with no artist, and is skipped.
 - A bad record is reported as bad, even if it also lacks an artist or a code. If several fields aren't text, its line names the first of title, artist and sound code.
 - An id can't go in a request if it's empty, has a NUL, or could be taken for another path once a server decodes it, as with `..`, `a/../b` or `%2e`.
-- A skipped song only gets its line if its turn came, and the server didn't fail. If the server sent no good record, the failure names the first bad one.
+- A skipped song only gets its line if its turn came, and the server didn't fail. If the server sent no good record, the failure names the first that was bad, refused or not UTF-8.
 - A request is tried up to five times after a 429, 502, 503, 504, a timeout or a lost connection. If the server asks for a wait first, the run waits, for as much as a day. Retries count toward the request limit, and each run counts only its own requests.
 - No song's record is remembered from one run to the next. One that's forgotten during a run is fetched again, and then counts as the server has it at that time.
 - The log replaces any file at `--out`, except the station file and last week's log. It's for a person with a spreadsheet, so it starts with a byte-order mark, and a cell that could run as a formula gets a ' before it.

@@ -90,11 +90,12 @@ A song is fetched when its turn first comes. Up to 100,000 songs are remembered 
 A song is skipped, with a line on standard error that gives its id and the reason, if:
 
 - its id can't go in a request, as with `""` or `".."`. Nothing is sent for it.
-- it gets a 404 or a 410.
+- it gets a 403, a 404 or a 410.
+- its reply isn't UTF-8. No other encoding is tried.
 - its record is bad: the title, artist or sound code is something other than text or null, or all three are there and null. Nothing is converted, so the number 12 isn't the sound code "12".
 - it has no artist, or no code that the station defined.
 
-A proxy's error, or a server that has changed its replies, can look like a song that's missing, has a bad record or has no artist. So if there were any of those, the run ends by asking again for a song that the server did send, which none of those counts as, and then for each of them. The server counts as having failed if it sent no song, doesn't send that one again, or now sends one of the others. A server that fails the same songs twice, while it sends others, passes this check.
+A proxy's error, or a server that has changed its replies, can look like a song that's missing or refused, isn't UTF-8, has a bad record or has no artist. So if there were any of those, the run ends by asking again for a song that the server did send, which none of those counts as, and then for each of them. The server counts as having failed if it sent no song, doesn't send that one again, or now sends one of the others. A server that fails the same songs twice, while it sends others, passes this check.
 
 Apart from waiting on the request limit, a week that can be filled takes about a second. Rules that the library can't meet are slower, since every blocked slot may use the whole limit: at 200 steps, a week of 2,016 slots from 2,100 songs took 47 seconds with a third of its slots blocked. The time grows with the limit, the blocked slots, the songs and the artist separation. If it's too slow, lower `max_steps_back`.
 
@@ -137,8 +138,8 @@ Three things that many of the proofs rely on are only tested:
 | Proved | Only tested |
 |-|-|
 | A song is only skipped for one of the reasons under "The library server", and the reason that's noted is true. A song with a bad record is never played. Nothing is sent for an id that can't go in a request | Which ids can't go in a request. That, without `--after`, the log is the same as if the song weren't listed |
-| Fetching a song only stops the run if the request failed, or the reply couldn't be read or had none of the three fields | That a reply can be read whatever values its fields hold |
-| If a song was missing, bad or without an artist, the log is only saved after the check for an outage: the server sends a good record with an artist, and then that song is asked for again, with no better result | That this tells an outage from a song that's gone. That a song isn't otherwise fetched again while it's remembered |
+| Fetching a song only stops the run if the request failed in some other way than those, or the reply was UTF-8 but couldn't be read or had none of the three fields | That a reply can be read whatever values its fields hold |
+| If a song was missing, refused, not UTF-8, bad or without an artist, the log is only saved after the check for an outage: the server sends a good record with an artist, and then that song is asked for again, with no better result | That this tells an outage from a song that's gone. That a song isn't otherwise fetched again while it's remembered |
 | Every request goes through one HTTP client, which is given the station's request limit | That the client keeps to the limit, and its retries |
 
 ### Saving the log

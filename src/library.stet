@@ -10,9 +10,18 @@ import ./sound_codes { Codebook }
 // A song that has been forgotten is fetched again, so this only bounds the memory that's used.
 const default_cache_size = 100_000
 
+// What `get_json` would send. That has one failure for bad UTF-8 and for bad JSON.
+const json_request = web.Request {
+  headers: [("accept", "application/json")],
+  decompress: true,
+  allow_close_delimited: true,
+}
+
 pub type SkipReason =
   | unusable_id
   | not_found
+  | refused
+  | not_utf8
   | bad_record(Flaw)
   | no_artist
   | no_sound_code
@@ -23,6 +32,19 @@ pub table Flaw | problem: Str {
   artist       | "its artist isn't text"
   sound_code   | "its sound code isn't text"
   all_null     | "its title, artist and sound code are all null"
+}
+
+pub fn SkipReason.problem(self) -> Text {
+  match self {
+    :unusable_id => "its id can't go in a request to the library server"
+    :not_found => "the library server has no such song"
+    :refused => "the library server refused it with a 403"
+    :not_utf8 => "its record isn't UTF-8"
+    :bad_record(flaw) => flaw.problem
+    :no_artist => "it has no artist"
+    :no_sound_code => "it has no sound code"
+    :undefined_sound_code(code) => "the station hasn't defined its sound code, \"{code}\""
+  }
 }
 
 pub type Library {
@@ -122,12 +144,12 @@ pub fn Library.song(edit self, id: Str) -> Frozen<Song>? {
 // What a skipped song shows about the server.
 type Evidence = is_up | may_be_down | never_asked
 
-// A proxy whose server is down may answer 404, or with an object such as {"title": 503}. Only a
-// good record that names an artist is surely the library's own.
+// A proxy whose server is down may answer 403 or 404, or with an object such as {"title": 503}.
+// Only a good record that names an artist is surely the library's own.
 fn SkipReason.evidence(self) -> Evidence {
   match self {
     :unusable_id => :never_asked
-    :not_found | :bad_record(_) | :no_artist => :may_be_down
+    :not_found | :refused | :not_utf8 | :bad_record(_) | :no_artist => :may_be_down
     :no_sound_code | :undefined_sound_code(_) => :is_up
   }
 }
@@ -136,10 +158,11 @@ fn SkipReason.evidence(self) -> Evidence {
 // is up, and then asks for each doubtful song again, so no single outage can pass both checks.
 // `has_listed` is false if no list was asked for, and only changes the message.
 pub fn Library.confirm_skips(self, has_listed: Bool) {
-  // Each song that was missing, bad or without an artist was asked for again, and still is.
+  // Each song that was missing, refused, bad or without an artist was asked for again, and still
+  // is.
   claim if succeeds {
     every id, reason in @skipped {
-      if reason is :not_found | :bad_record(_) | :no_artist {
+      if reason is :not_found | :refused | :not_utf8 | :bad_record(_) | :no_artist {
         Library.is_sent(_, id) returned false
       }
     }
@@ -148,7 +171,9 @@ pub fn Library.confirm_skips(self, has_listed: Bool) {
   // If there were any, the server has just sent a song, so it isn't only sending bad records.
   claim if succeeds {
     every _, reason in @skipped {
-      if reason is :not_found | :bad_record(_) | :no_artist { Library.is_sent returned true }
+      if reason is :not_found | :refused | :not_utf8 | :bad_record(_) | :no_artist {
+        Library.is_sent returned true
+      }
     }
   }
 
@@ -181,7 +206,9 @@ fn Library.outage_message(self, has_listed: Bool) -> Text {
 
   if @known_song() is not none { return message }
   for id, reason in @skipped {
-    if reason is :bad_record(flaw) { return "{message} (for song \"{id}\", {flaw.problem})" }
+    if reason is :refused | :not_utf8 | :bad_record(_) {
+      return "{message} (for song \"{id}\", {reason.problem()})"
+    }
   }
 
   message
@@ -202,24 +229,29 @@ fn Library.is_sent(self, id: Str) -> Bool {
   claim if succeeds { Library.fetch_song(_, id) called }
   claim if succeeds and not result { Library.fetch_song(_, id) failed SkipReason }
   claim if succeeds {
-    result
-      == any web.Client.get_json<Metadata> returned sent { not is_bad(sent) and has_artist(sent) }
+    result == any web.Response.parse_json<Metadata> returned sent {
+      not is_bad(sent) and has_artist(sent)
+    }
   }
 
   _ = @fetch_song(id) catch SkipReason(reason) { return reason.evidence() is :is_up }
   true
 }
 
-// Only a 404 or a 410 says that the song is gone. Skipping songs while the server is in trouble
-// would give a log that blames the rules for its empty slots.
+// Only a 403, a 404 or a 410 says that the song can't be had. Skipping songs while the server is in
+// trouble would give a log that blames the rules for its empty slots.
 fn Library.fetch_song(self, id: Str) -> Song {
-  claim before web.Client.get_json(client, _) { client.max_rate == @api.max_rate }
-  claim before web.Client.get_json(_, _) { can_go_in_request(id) }
+  claim before web.Client.request(client, _, _) { client.max_rate == @api.max_rate }
+  claim before web.Client.request(_, _, _) { can_go_in_request(id) }
+  claim before web.Response.parse_json<Metadata>(parsed) {
+    last web.Client.request returned reply and identical(parsed, reply)
+  }
+
   claim if succeeds { result.id == id and result.is_coded_by(@codebook) }
 
   // Its artist and its sound code are the ones that the server sent.
   claim if succeeds {
-    last web.Client.get_json<Metadata> returned sent
+    last web.Response.parse_json<Metadata> returned sent
       and not is_bad(sent)
       and text_of(sent.artist) == result.artist
       and text_of(sent.sound_code) == result.sound_code
@@ -231,27 +263,39 @@ fn Library.fetch_song(self, id: Str) -> Song {
   claim if fails SkipReason(reason) {
     match reason {
       :unusable_id => not can_go_in_request(id)
-      :not_found => any web.Client.get_json<Metadata> failed e { e.cause is :missing }
-      else => any web.Client.get_json<Metadata> returned sent { reason.is_true_of(sent, @codebook) }
+      :not_found => any web.Client.request failed e { e.cause is :missing }
+      :refused => any web.Client.request failed e { e.code == "403" }
+      :not_utf8 => any web.Client.request returned reply { reply.body.utf8() is none }
+      else => any web.Response.parse_json<Metadata> returned sent {
+        reason.is_true_of(sent, @codebook)
+      }
     }
   }
 
-  // Nothing that's in a record's fields can stop the run.
+  // Nothing that's in a record's fields can stop the run, and nor can its encoding or a 403.
   claim if fails LibraryFailure(_) {
-    (any web.Client.get_json<Metadata> failed e { e.cause is not :missing })
-      or any web.Client.get_json<Metadata> returned sent { not has_fields(sent) }
+    (any web.Client.request failed e { e.cause is not :missing and e.code != "403" })
+      or (web.Response.parse_json<Metadata> failed _
+        and any web.Client.request returned reply { reply.body.utf8() is not none })
+      or any web.Response.parse_json<Metadata> returned sent { not has_fields(sent) }
   }
 
   if not can_go_in_request(id) { fail SkipReason.unusable_id }
 
-  metadata = @api.get_json<Metadata>("/songs/{id}") catch e {
+  response = @api.request("/songs/{id}", json_request) catch e {
     if e.cause is :missing { fail SkipReason.not_found }
-    fail LibraryFailure { message: "can't fetch song \"{id}\": {e.operator_message()}" }
+    if e.code == "403" { fail SkipReason.refused }
+    fail fetch_failure(id, e.operator_message())
+  }
+
+  if response.body.utf8() is none { fail SkipReason.not_utf8 }
+  metadata = response.parse_json<Metadata>() catch e {
+    fail fetch_failure(id, e.operator_message())
   }
 
   // Some servers report their trouble with a 200 and an object such as {"error": "…"}.
   if metadata is Metadata { title: none, artist: none, sound_code: none } {
-    fail LibraryFailure { message: "can't fetch song \"{id}\": the reply has no metadata" }
+    fail fetch_failure(id, "the reply has no metadata")
   }
 
   if is_null(metadata.title) and is_null(metadata.artist) and is_null(metadata.sound_code) {
@@ -269,6 +313,10 @@ fn Library.fetch_song(self, id: Str) -> Song {
   code = given_code else fail SkipReason.no_sound_code
   Song(id, title, artist, sound_code: code, @codebook)
     else fail SkipReason.undefined_sound_code(code)
+}
+
+fn fetch_failure(id: Str, problem: Str) -> LibraryFailure {
+  LibraryFailure { message: "can't fetch song \"{id}\": {problem}" }
 }
 
 // The client won't send a path that a server might decode into another, as with the id "..", "%2e"
@@ -325,7 +373,7 @@ spec fn is_bad(sent: Metadata) -> Bool {
 spec fn SkipReason.is_true_of(self, sent: Metadata, codebook: Codebook) -> Bool {
   code = text_of(sent.sound_code)
   match self {
-    :unusable_id | :not_found => false
+    :unusable_id | :not_found | :refused | :not_utf8 => false
     :bad_record(flaw) => has_flaw(sent, flaw)
     :no_artist => has_fields(sent) and not is_bad(sent) and not has_artist(sent)
     :no_sound_code => not is_bad(sent) and has_artist(sent) and code is none

@@ -162,6 +162,7 @@ test "a song that can't be used is skipped, and only asked for once" {
   (reply, reason) = each(
     (Reply { status: 404 }, SkipReason.not_found),
     (Reply { status: 410 }, SkipReason.not_found),
+    (Reply { status: 403 }, SkipReason.refused),
     (Reply { body: `{"title": 1999}` }, SkipReason.bad_record(:title)),
     (Reply { body: `{"title": {"a": 1, "a": 1e999}}` }, SkipReason.bad_record(:title)),
     (Reply { body: `{"artist": X}`.replace("X", deep_list) }, SkipReason.bad_record(:artist)),
@@ -304,7 +305,7 @@ test "a server in trouble is a failure, and not a reason to skip the song" {
   (reply, attempts) = each(
     (Reply { status: 503 }, 5),
     (Reply { status: 500 }, 1),
-    (Reply { status: 403 }, 1),
+    (Reply { status: 401 }, 1),
     (Reply { body: "<html>" }, 1),
     (Reply { body: `{"error": "the database is down"}` }, 1),
   )

@@ -36,8 +36,9 @@ claim never uses files except [files.read, io.is_same_file, io.save]
 claim never uses io.save except [run]
 
 // Every request goes through the one Library, whose client keeps to the request limit.
-claim never uses network except [web.Client.get_json]
-claim never uses web.Client.get_json except [Library.song_ids, Library.fetch_song]
+claim never uses network except [web.Client.get_json, web.Client.request]
+claim never uses web.Client.get_json except [Library.song_ids]
+claim never uses web.Client.request except [Library.song_ids, Library.fetch_song]
 claim never uses Library.new except [run]
 
 // Every song that's played or tried was made from a reply of the library server.

@@ -86,16 +86,7 @@ fn reason_for(gap: Gap, source: Source) -> Text {
 }
 
 pub fn skipped_song(id: Str, reason: SkipReason) -> Text {
-  why: Text = match reason {
-    :unusable_id => "its id can't go in a request to the library server"
-    :not_found => "the library server has no such song"
-    :bad_record(flaw) => flaw.problem
-    :no_artist => "it has no artist"
-    :no_sound_code => "it has no sound code"
-    :undefined_sound_code(code) => "the station hasn't defined its sound code, \"{code}\""
-  }
-
-  "skipped song \"{id}\": {why}"
+  "skipped song \"{id}\": {reason.problem()}"
 }
 
 pub fn undefined_code(code: Str, row: Int) -> Text {
