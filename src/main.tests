@@ -533,6 +533,22 @@ test "three weeks in a row work through a category" {
   })
 }
 
+test "a slow song at the end of the list doesn't keep the fast ones before it from their turns" {
+  with_birds(() => {
+    list_songs("gold", ["a", "b", "c", "d", "e", "f"])
+    for id in ["a", "b", "c", "d", "e"] { set_song(id, "Artist {id}", "FF") }
+    set_song("f", "Artist f", "SM")
+
+    expect run_command(command).exit_code == 0 and saved_ids() == ["a", "b", "f"]
+    weeks = [("01-18", "c d f"), ("01-25", "a e f"), ("02-01", "b c f"), ("02-08", "a d f")]
+    for (week, ids) in weeks {
+      write_file("last.csv", read_file("log.csv") else panic("it was just saved"))
+      expect run_command(next_week.replace("01-11", week)) == CommandResult { stdout: all_filled }
+      expect saved_ids().join(" ") == ids
+    }
+  })
+}
+
 test "a rotation goes on from the bookmark, and then by each song's last play" {
   cases: List<(List<Text>, Text)> = [
     ([], "a b c"),

@@ -174,6 +174,17 @@ for number in [1, 2, 3]:
     played.update(row["song_id"] for row in rows)
     assert count_empty(rows) == 0 and (played == set(songs)) == (number > 1)
 
+# Gold lists all its fast songs first, and they have to alternate with the slow ones.
+songs = library.make_songs({"gold": 8000}, artist_count=1)
+for at, song in enumerate(songs.values()):
+    song.update(artist=f"Artist {at}", sound_code="FF" if at < 4000 else "SM")
+alternating = {"clocks": clocks_of(["gold"] * 12), "rules": {**rules_of(separation=8), "max_tempo_run": 1}}
+rows, played = None, set()
+for number in [1, 2, 3, 4]:
+    rows = fill(f"week {number} of a list by code", songs, after=rows, **alternating, max_steps_back=200)
+    played.update(row["song_id"] for row in rows)
+assert played == set(songs), f"{len(set(songs) - played):,} songs were never played"
+
 # A song every minute is the most that a week can have.
 songs = library.make_songs({"hits": 500, "gold": 50_000}, artist_count=3000)
 busiest = {"clocks": clocks_of(["hits", "gold", "gold"] * 20), "rules": rules_of(separation=200)}
