@@ -304,6 +304,29 @@ test "a song that wasn't played last week gets its first turn before any that wa
   }
 }
 
+type RunLength = Int where 1 <= it <= 3
+type SongCount = Int where 1 <= it <= 20
+type SlotCount = Int where 2 <= it <= 12
+
+// Other lists may still have songs passed over, as README.md says.
+test "weeks in a row play all of a list that has as many fast songs as slow ones, sorted by code" (
+  tempo: RunLength,
+  voice: RunLength,
+  song_count: SongCount,
+  slot_count: SlotCount,
+) {
+  ids = ["fi", "sm"].flat_map(code => List.filled_by(song_count, at => "A{code}{at}"))
+  job = job_of(rules_of(tempo, voice), List.filled(slot_count, ids.join(" ")))
+  var rows = List<Row>(), played = Set<Text>()
+  for _ in 0..2 * ids.size {
+    week = fill_sample(Job { ..job, last_week: LastWeek(rows) }).ids()
+    rows = week.map(id => Row(ids.join(" "), id, id[..1], id[1..3], sample_codes))
+    played.extend(week)
+  }
+
+  expect ids.filter(id => not played.has(id)) == []
+}
+
 // Tries every way to fill the rest of the log.
 fn can_be_finished(job: Job, ids: [Text], after: [Text]) -> Bool {
   if not obeys(job.rules, ids, after) { return false }

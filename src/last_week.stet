@@ -63,11 +63,18 @@ pub fn LastWeek.starting_order(self, category: Str, ids: [Text]) -> List<Text> {
   claim is_permutation(result, ids) and @is_longest_rested_first(result)
   claim if @rows.is_empty() { result == ids }
 
-  // The songs that weren't played keep the server's order, wrapping round from the bookmark.
+  // The songs that weren't played go by their numbers. Ties keep the server's order, wrapping round
+  // from the last bookmark.
   claim every behind in 0..result.size {
     every ahead in 0..behind {
       if not @last_plays.has(result[behind]) {
-        appears_before(wrapped_after(@bookmark(category, ids), ids), result[ahead], result[behind])
+        @is_numbered_before(
+          category,
+          ids,
+          wrapped_after(@bookmark(category, ids), ids),
+          result[ahead],
+          result[behind],
+        )
       }
     }
   }
@@ -104,6 +111,41 @@ spec fn Row.plays_one_of(self, category: Str, ids: [Text]) -> Bool {
 
 spec fn wrapped_after(bookmark: Int?, ids: [Text]) -> [Text] {
   if bookmark is some(at) and 0 <= at < ids.size { ids[at + 1..] + ids[..at + 1] } else { ids }
+}
+
+// The song is in the category's last row with some code, of the rows whose songs it still lists.
+spec fn LastWeek.is_bookmark(self, category: Str, ids: [Text], id: Str) -> Bool {
+  any last, row in @rows {
+    row.song_id == id and row.plays_one_of(category, ids) and every later in last + 1..@rows.size {
+      if @rows[later].plays_one_of(category, ids) { @rows[later].sound_code != row.sound_code }
+    }
+  }
+}
+
+// Counts the songs that weren't played, from just after the nearest bookmark down to `order[at]`.
+spec fn LastWeek.number_at(self, category: Str, ids: [Text], order: [Text], at: Int) -> Int {
+  decreases at + 1
+
+  id = order.get(at) else return 0
+  if @is_bookmark(category, ids, id) { return 0 }
+  @number_at(category, ids, order, at - 1) + if @last_plays.has(id) { 0 } else { 1 }
+}
+
+// One song has a lower number than the other, or has the same and is earlier in `order`.
+spec fn LastWeek.is_numbered_before(
+  self,
+  category: Str,
+  ids: [Text],
+  order: [Text],
+  one: Str,
+  other: Str,
+) -> Bool {
+  any first in 0..order.size {
+    order[first] == one and any second in 0..order.size {
+      lead = @number_at(category, ids, order, second) - @number_at(category, ids, order, first)
+      order[second] == other and (lead > 0 or lead == 0 and first < second)
+    }
+  }
 }
 
 spec fn are_last_plays(last_plays: Map<Text, Size>, rows: [Row]) -> Bool {
