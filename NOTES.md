@@ -1,6 +1,7 @@
 # Notes
 
 ## Open questions
+- Is it all right that the bookmarks can pass a song over for ever even when every artist is different? With two slots a week, a tempo run of 1, and gold listing a, b and c (FF) and then d (SM), the weeks go a d, b d, a d, and c never plays. For now the order is exactly the one that was asked for, and README.md warns of it.
 - Should a named song win over the slots before it? The ticket calls it promised, but doesn't lift rules 1, 2 and 10. For now it's blocked like any other song: going back tries to make room, and if that fails, it's the named slot that's left empty.
 - Should a week be saved if a named song is missing, bad or without an artist, and the server sent no good record at all, as when that song is the station's only slot? The ticket leaves a skipped song's slots empty, but this looks just like an outage, which rule 8 is about. For now the run fails with exit code 3.
 
@@ -28,7 +29,7 @@
 - Each category has its own rotation, which starts in the server's order unless there's an `--after`. So the same inputs give the same log, and only artist separation keeps a song that's in two categories from repeating soon.
 - A named song takes no turn, so only artist separation keeps a category that lists it from playing it close by. Going back over its slot is a step, as with any other.
 - A slot's `song` is the id exactly as it's written, spaces and all. A `song` or `category` that's null is a mistake, even if the slot has the other.
-- A category may be called `song t`, and has nothing to do with a slot that names t. Their rows look the same, though, so in last week's log either can be that category's bookmark.
+- A category may be called `song t`, and has nothing to do with a slot that names t. Their rows look the same, though, so in last week's log either can be a bookmark of that category.
 - Artists' names are compared without regard to case, wide or narrow letters, characters that can't be seen, the style of quotes and dashes, or the kind and number of spaces around their words. Otherwise they have to match, so names that differ by an accent, a missing space, "The" or "feat." are different artists.
 - Sound codes have to match exactly, in case and spacing. A song whose title is null or left out is still played.
 - Every day has 24 hours by the wall clock, even when the clocks change.
@@ -44,7 +45,7 @@
 - The log replaces any file at `--out`, except the station file and last week's log. It's for a person with a spreadsheet, so it starts with a byte-order mark, and a cell that could run as a formula gets a ' before it.
 - With `--after`, the rows of last week's log count as the slots just before the new week, under today's station file. They may break the rules themselves. Going back never reaches into them, and they cause no request.
 - A row of last week's log counts as it's written. A blank artist matches nobody. A blank code ends both runs, and so does one that the station doesn't define, which gets a line on standard error. A code of only spaces gets no line.
-- After last week's log, a rotation starts with the songs that weren't played, from just after the bookmark, and then has those that were, earliest last play first. A row with no id is no song, even if the server lists the id "". A song that's still listed can be the bookmark, even if it would now be skipped.
+- In last week's log, a row with no id is no song, even if the server lists the id "". A song that's still listed can be a bookmark, even if it would now be skipped or its code has changed. A song that wasn't played gets a number even if it will be skipped.
 - A row of last week's log that's shorter than the heading has empty cells for the rest, and cells past the heading's end are ignored, as a spreadsheet would have it. The heading is the first row that isn't empty.
 - Headings, ids, categories, dates and times in last week's log have to match exactly, in case and spacing. A year has four digits. A time's seconds needn't be 00, and count toward the order of the rows.
 - A cell of last week's log only loses a ' if it's just what the log would have written for the text without it. So `'-M-` is -M-, but `'007` stays as it is.

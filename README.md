@@ -1,6 +1,6 @@
 # logfill
 
-Fills the song slots of a week's radio program log from the station's library server. It limits runs of one tempo or voice type, keeps artists apart, and plays the longest-rested song that fits. When no song fits a slot, it goes back and changes earlier choices. If its limit runs out, it leaves the slot empty and says which rule blocked it.
+Fills the song slots of a week's radio program log from the station's library server. It limits runs of one tempo or voice type, keeps artists apart, and plays the first song in the category's rotation that fits, which then goes to the back. When no song fits a slot, it goes back and changes earlier choices. If its limit runs out, it leaves the slot empty and says which rule blocked it.
 
 ## Running it
 
@@ -29,7 +29,13 @@ A week starts afresh unless `--after` names last week's log. Here are two weeks 
     tmp/main example/station.json --week 2027-01-11 --out tmp/jan-11.csv
     tmp/main example/station.json --week 2027-01-18 --after tmp/jan-11.csv --out tmp/jan-18.csv
 
-Last week's rows count as the slots just before the new week, so the rules hold from Sunday into Monday. Each category starts with the songs that weren't played last week, going on in the server's order from its last song in that log, and then has the others, longest rested first. So a category that's too large for one week is worked through over several.
+Last week's rows count as the slots just before the new week, so the rules hold from Sunday into Monday. Each category starts with the songs that weren't played last week, and then has the others, longest rested first. One week's log can't say which of the unplayed songs has waited longest, so they go in this order:
+
+- Each sound code has a bookmark: the song in the category's last row with that code, of those that the category still lists. Codes count as they're written, so a blank or undefined one has a bookmark too.
+- Going down the server's list and wrapping round, the songs that weren't played are numbered 1, 2, 3 and so on, starting again at 1 after each bookmark.
+- Lower numbers go first. Ties go in the server's order, from just after the bookmark that was played last. A category with no bookmark starts at the top of its list.
+
+Some songs may still be passed over week after week, as when one artist has a long stretch of the list, or it has far more songs of one code than of another.
 
 You can fill slots by hand in a spreadsheet, with songs that the library doesn't have. Save the log as UTF-8 CSV, with its rows in on-air order. These six columns are found by their headings, and any others are ignored:
 
@@ -128,7 +134,7 @@ Three things that many of the proofs rely on are only tested:
 |-|-|
 | A slot with a category only gets a song that the server listed for it. A list is only asked for if a slot has that category | |
 | A slot that names its song has that song or is empty | That it takes no turn in a category |
-| Each rotation starts with the songs that weren't played last week, going on down its list from where last week left off. The others follow, longest rested first | That its list is in the server's order, with each song once. That songs then take their turns in the rotation's order, even when going back |
+| Each rotation starts with the songs that weren't played last week, by their numbers from each code's bookmark. The others follow, longest rested first | That its list is in the server's order, with each song once. That songs then take their turns in the rotation's order, even when going back. That weeks in a row play every song of some lists, such as one with as many fast songs as slow ones, sorted by code |
 | A slot is only empty if every song that it could have was skipped, or would break a rule after the slots before it | |
 | The program notes every empty slot, and no filled one. For each, it finds exactly the rules that blocked its songs | That the log and the summary then show all of that, with the rule that blocked most first, and no song counted twice |
 | Going back from a blocked slot never takes more steps than the limit, and can't loop without taking any. It only gives up at the limit, or when it finds no earlier slot to blame | That it finds the slots to blame, and so fills the week whenever that can be done, given enough steps. Small weeks are compared with trying every log. That it wastes no step on a song that would fail like one it has tried |

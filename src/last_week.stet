@@ -58,35 +58,92 @@ pub fn LastWeek.new(take rows: List<Row>) -> Frozen<LastWeek> {
 }
 
 // Puts a category's ids in the order that its rotation starts in. The songs that weren't played go
-// first, from just after the bookmark, and then the others by their last play.
+// first, by how far down the list each is from a bookmark, and then the others by their last play.
 pub fn LastWeek.starting_order(self, category: Str, ids: [Text]) -> List<Text> {
   claim is_permutation(result, ids) and @is_longest_rested_first(result)
   claim if @rows.is_empty() { result == ids }
 
-  // The songs that weren't played go by their numbers. Ties keep the server's order, wrapping round
-  // from the last bookmark.
-  claim every behind in 0..result.size {
+  // Ties keep the server's order, wrapping round from the last bookmark.
+  claim @follows_numbers(result, category, wrapped_after(@last_bookmark(category, ids), ids))
+
+  start = if @last_bookmark(category, ids) is some(at) { at + 1 } else { 0 }
+  @in_turn_order(category, ids[start..] + ids[..start])
+}
+
+// Sorts the ids by their last plays and then by their numbers, and leaves ties as they are.
+fn LastWeek.in_turn_order(self, category: Str, ids: [Text]) -> List<Text> {
+  claim is_permutation(result, ids)
+  claim @is_longest_rested_first(result)
+  claim if @rows.is_empty() { result == ids }
+  claim @follows_numbers(result, category, ids)
+
+  numbers = @numbers(category, ids)
+  var places = List.filled_by(ids.size, at => at)
+  spec unsorted = places
+  prove unsorted.map(at => ids[at]) == ids
+  places.sort_by(at => (@last_plays.get(ids[at]) else -1, numbers[at]))
+  proof permutation_map(places, unsorted, at => ids[at])
+  prove if @rows.is_empty() { places == unsorted } by {
+    prove every at in 0..ids.size { not @last_plays.has(ids[at]) }
+    prove every at in 1..ids.size { numbers[at - 1] < numbers[at] }
+  }
+
+  prove every behind in 0..places.size {
     every ahead in 0..behind {
-      if not @last_plays.has(result[behind]) {
-        @is_numbered_before(
-          category,
-          ids,
-          wrapped_after(@bookmark(category, ids), ids),
-          result[ahead],
-          result[behind],
-        )
-      }
+      (first, second) = (places[ahead], places[behind])
+      (@last_plays.get(ids[first]) else -1) <= (@last_plays.get(ids[second]) else -1)
+        and if not @last_plays.has(ids[second]) {
+          numbers[first] < numbers[second] or numbers[first] == numbers[second] and first < second
+        }
     }
   }
 
-  start = if @bookmark(category, ids) is some(at) { at + 1 } else { 0 }
+  places.map(at => ids[at])
+}
 
-  // The sort is stable, so it leaves the songs that weren't played in this order.
-  (ids[start..] + ids[..start]).sorted_by(id => @last_plays.get(id) else -1)
+// Numbers the songs that weren't played, going down `ids` and starting again after each bookmark.
+fn LastWeek.numbers(self, category: Str, ids: [Text]) -> List<Int> {
+  claim result.size == ids.size
+  claim every at, number in result { number == @number_at(category, ids, at) }
+
+  bookmarks = @bookmarks(category, ids)
+  var numbers = List<Int>(), number = 0
+  for at, id in ids {
+    invariant numbers.size == at and number == @number_at(category, ids, at - 1)
+    invariant every done in 0..at { numbers[done] == @number_at(category, ids, done) }
+
+    if bookmarks.has(id) { number = 0 } else if not @last_plays.has(id) { number += 1 }
+    numbers.push(number)
+  }
+
+  numbers
+}
+
+// Each sound code has a bookmark, so that a code whose songs are often passed over keeps its place.
+fn LastWeek.bookmarks(self, category: Str, ids: [Text]) -> Set<Text> {
+  claim every id: Text { result.has(id) == @is_bookmark(category, ids, id) }
+
+  played = Set.of(ids.filter(id => @last_plays.has(id)))
+  var last_rows = Map<Text, Size>()  // by code
+  for at, row in @rows {
+    invariant every code, last in last_rows {
+      last < at and @rows[last].sound_code == code and @rows[last].plays_one_of(category, ids)
+    }
+
+    invariant every done in 0..at {
+      if @rows[done].plays_one_of(category, ids) {
+        last_rows.get(@rows[done].sound_code) is some(last) and done <= last
+      }
+    }
+
+    if row.category == category and played.has(row.song_id) { last_rows[row.sound_code] = at }
+  }
+
+  Set.of(last_rows.map((_, last) => @rows[last].song_id))
 }
 
 // Returns the position in `ids` of the song in the category's last row that has one of them.
-fn LastWeek.bookmark(self, category: Str, ids: [Text]) -> Int? {
+fn LastWeek.last_bookmark(self, category: Str, ids: [Text]) -> Int? {
   claim match result {
     some(at) => 0 <= at < ids.size and any last in 0..@rows.size {
       @rows[last].song_id == ids[at]
@@ -122,28 +179,28 @@ spec fn LastWeek.is_bookmark(self, category: Str, ids: [Text], id: Str) -> Bool 
   }
 }
 
-// Counts the songs that weren't played, from just after the nearest bookmark down to `order[at]`.
-spec fn LastWeek.number_at(self, category: Str, ids: [Text], order: [Text], at: Int) -> Int {
+// Counts the songs that weren't played, from just after the nearest bookmark down to `ids[at]`.
+spec fn LastWeek.number_at(self, category: Str, ids: [Text], at: Int) -> Int {
   decreases at + 1
 
-  id = order.get(at) else return 0
+  id = ids.get(at) else return 0
   if @is_bookmark(category, ids, id) { return 0 }
-  @number_at(category, ids, order, at - 1) + if @last_plays.has(id) { 0 } else { 1 }
+  @number_at(category, ids, at - 1) + if @last_plays.has(id) { 0 } else { 1 }
 }
 
-// One song has a lower number than the other, or has the same and is earlier in `order`.
-spec fn LastWeek.is_numbered_before(
-  self,
-  category: Str,
-  ids: [Text],
-  order: [Text],
-  one: Str,
-  other: Str,
-) -> Bool {
-  any first in 0..order.size {
-    order[first] == one and any second in 0..order.size {
-      lead = @number_at(category, ids, order, second) - @number_at(category, ids, order, first)
-      order[second] == other and (lead > 0 or lead == 0 and first < second)
+// In `order`, each song that's ahead of one that wasn't played has a lower number, or has the same
+// and is earlier in `ids`.
+spec fn LastWeek.follows_numbers(self, order: [Text], category: Str, ids: [Text]) -> Bool {
+  every behind in 0..order.size {
+    every ahead in 0..behind {
+      if not @last_plays.has(order[behind]) {
+        any first in 0..ids.size {
+          ids[first] == order[ahead] and any second in 0..ids.size {
+            lead = @number_at(category, ids, second) - @number_at(category, ids, first)
+            ids[second] == order[behind] and (lead > 0 or lead == 0 and first < second)
+          }
+        }
+      }
     }
   }
 }
