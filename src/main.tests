@@ -933,3 +933,46 @@ test "whichever songs are refused or garbled, and however, the run goes as if th
     if result.exit_code != 3 { expect result.stderr == lines }
   })
 }
+
+// ## A week with no usable song
+
+const no_song = "no slot has a usable song"
+
+test "if no record has a code that the station defined, the old log stays" {
+  (field, why) = each(
+    (`"code": "FF"`, "it has no sound code"),
+    (`"sound_code": "ZZ"`, `the station hasn't defined its sound code, "ZZ"`),
+  )
+  with_birds(() => {
+    for id, (artist, _) in birds { Peers.script(id, ["\{\"artist\": \"{artist}\", {field}}"]) }
+    expect_old_log_stays("{no_song} (skipped song \"a\": {why})")
+  })
+}
+
+test "if the only category is empty, or lists only an unusable id, the old log stays" {
+  with_birds(() => {
+    list_songs("gold", [])
+    expect_old_log_stays("{no_song} (the library server's lists are empty)")
+
+    list_songs("gold", [""])
+    expect_old_log_stays(
+      "{no_song} (skipped song \"\": its id can't go in a request to the library server)"
+    )
+  })
+}
+
+test "an empty category doesn't keep the others' songs from being saved" {
+  with_slots([gold, `"category": "hits"`, gold], () => {
+    list_songs("hits", [])
+    expect run_command(command).exit_code == 1 and saved_ids() == ["a", "", "b"]
+  })
+}
+
+test "a week whose slots are all blocked by a rule is saved" {
+  with_birds_at(gold_station.replace(`"artist_separation": 1`, `"artist_separation": 3`), () => {
+    list_songs("gold", ["a"])
+    _ = write_last_week([played("a")])
+    expect run_command(next_week).exit_code == 1 and saved_ids() == ["", "", ""]
+    expect saved_rows().all(row => row.ends_with(",blocked by artist separation (1 of 1 song)"))
+  })
+}
