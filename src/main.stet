@@ -171,6 +171,11 @@ fn run(options: Options) -> Bool {
   // The log is only saved after the whole week has been worked out.
   claim before io.save(_, _) { fill_week returned _ }
 
+  // Unless the week has no slots, one of them has a song or was blocked by a rule.
+  claim before io.save(_, _) {
+    last fill_week returned filled and (filled.log.slots.is_empty() or has_found_a_song(filled))
+  }
+
   // It never takes the place of last week's log.
   claim before io.save(path, _) {
     if options.after is some(file) {
@@ -259,6 +264,11 @@ spec fn keeps_named_songs(slots: [Slot], filled: Filled) -> Bool {
   every at, slot in slots {
     if slot.source is :song(id) and filled.log.slots.get(at) is some(some(song)) { song.id == id }
   }
+}
+
+spec fn has_found_a_song(filled: Filled) -> Bool {
+  (any slot in filled.log.slots { slot is not none })
+    or any gap in filled.gaps { not gap.ruled_out.is_empty() }
 }
 
 spec fn was_listed(category: Category, ids: [Text]) -> Bool {
