@@ -2,8 +2,6 @@
 
 ## Open questions
 - Is it all right that the bookmarks can pass a song over for ever even when every artist is different? With two slots a week, a tempo run of 1, and gold listing a, b and c (FF) and then d (SM), the weeks go a d, b d, a d, and c never plays. For now the order is exactly the one that was asked for, and README.md warns of it.
-- Should a named song win over the slots before it? The ticket calls it promised, but doesn't lift rules 1, 2 and 10. For now it's blocked like any other song: going back tries to make room, and if that fails, it's the named slot that's left empty.
-- Should a week be saved if a named song is missing, bad or without an artist, and the server sent no good record at all, as when that song is the station's only slot? The ticket leaves a skipped song's slots empty, but this looks just like an outage, which rule 8 is about. For now the run fails with exit code 3.
 
 ## Rules that must always hold
 1. No more slots in a row share a tempo, or a voice type, than I allowed, even across hours and days.
@@ -19,6 +17,7 @@
 11. In each category, a song that wasn't played last week gets its first turn before any that was.
 12. No run changes last week's log.
 13. A slot that names its song never gets any other.
+14. A run that finds no usable song for its slots never replaces my log.
 
 ## Other rules
 - An empty slot counts as a slot, since staff fill it by hand. It ends a tempo run and a voice run, and it counts toward an artist's separation.
@@ -27,6 +26,7 @@
 - If going back doesn't fill a slot, the earlier choices stay as they were. It stops before the limit if it finds that no change could help. A later slot's going back may still free the slot, which is then filled.
 - An empty slot names every rule that blocked any of its songs, starting with the one that blocked most.
 - Each category has its own rotation, which starts in the server's order unless there's an `--after`. So the same inputs give the same log, and only artist separation keeps a song that's in two categories from repeating soon.
+- A named song doesn't win over the slots before it. If going back can't make room, it's the named slot that's left empty.
 - A named song takes no turn, so only artist separation keeps a category that lists it from playing it close by. Going back over its slot is a step, as with any other.
 - A slot's `song` is the id exactly as it's written, spaces and all. A `song` or `category` that's null is a mistake, even if the slot has the other.
 - A category may be called `song t`, and has nothing to do with a slot that names t. Their rows look the same, though, so in last week's log either can be a bookmark of that category.
@@ -34,12 +34,12 @@
 - Sound codes have to match exactly, in case and spacing. A song whose title is null or left out is still played.
 - Every day has 24 hours by the wall clock, even when the clocks change.
 - The station file is refused if it has an unknown field, a code that's defined twice, or a clock that gets no hour.
-- A category that the server answers with 404 stops the run, since it's probably misspelled. So does one whose list gets a 403 or isn't UTF-8. One with no songs just leaves its slots empty.
+- A category that the server answers with 404 stops the run, since it's probably misspelled. So does one whose list gets a 403 or isn't UTF-8. One with no songs just leaves its slots empty, so long as some other slot has a usable song.
 - A song's reply that's UTF-8 but isn't a JSON object, has none of the three fields, or has one of them twice, counts as the server failing, and stops the run. So does a category's list that holds anything but text.
 - A null field counts as being there. So a reply such as `{"title": null}` is a song with no artist, and is skipped.
 - A bad record is reported as bad, even if it also lacks an artist or a code. If several fields aren't text, its line names the first of title, artist and sound code.
 - An id can't go in a request if it's empty, has a NUL, or could be taken for another path once a server decodes it, as with `..`, `a/../b` or `%2e`.
-- A skipped song only gets its line if its turn came, and the server didn't fail. If the server sent no good record, the failure names the first that was bad, refused or not UTF-8.
+- A skipped song only gets its line if its turn came, and the run doesn't end with exit code 3. If the server sent no good record, the run fails even where every slot names its song, and the failure names the first that was bad, refused or not UTF-8.
 - A request is tried up to five times after a 429, 502, 503, 504, a timeout or a lost connection. If the server asks for a wait first, the run waits, for as much as a day. Retries count toward the request limit, and each run counts only its own requests.
 - No song's record is remembered from one run to the next. One that's forgotten during a run is fetched again, and then counts as the server has it at that time.
 - The log replaces any file at `--out`, except the station file and last week's log. It's for a person with a spreadsheet, so it starts with a byte-order mark, and a cell that could run as a formula gets a ' before it.

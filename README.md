@@ -18,7 +18,7 @@ That saves the seven days from `--week` as CSV, with a row for each slot, and pr
 | 0 | The log was saved, and every slot is filled |
 | 1 | The log was saved, and some slots are empty |
 | 2 | There's a mistake in the command, the station file, last week's log or LIBRARY_URL |
-| 3 | The library server failed, and nothing was saved |
+| 3 | The library server failed, or no slot had a usable song, and nothing was saved |
 | 4 | The log couldn't be saved, or its summary couldn't be printed |
 
 ## Going on from last week
@@ -80,7 +80,7 @@ The slot is for that song in every hour that follows the clock, and never gets a
 
 The rules hold for a named song too. Going back changes earlier slots to make room for it, and if that fails, its slot is left empty with the rule that blocked it. So keep slots that name one artist's songs as far apart as the artist separation asks. A wide separation may need a higher `max_steps_back`, above all if a category also lists the song: in one week with a separation of 24, 200 steps left 11 of 28 such slots empty, and 1,000 filled them all.
 
-If the song is skipped, its slots are left empty with the reason "the song can't be used". The check for an outage, below, still applies. So if the station's only slot names a song that's missing, the run fails and saves nothing.
+If the song is skipped, its slots are left empty with the reason "the song can't be used". The checks below, for an outage and for a week with no usable song, still apply. So if the station's only slot names a song that's skipped, the run fails and saves nothing.
 
 ## The library server
 
@@ -102,6 +102,8 @@ A song is skipped, with a line on standard error that gives its id and the reaso
 - it has no artist, or no code that the station defined.
 
 A proxy's error, or a server that has changed its replies, can look like a song that's missing or refused, isn't UTF-8, has a bad record or has no artist. So if there were any of those, the run ends by asking again for a song that the server did send, which none of those counts as, and then for each of them. The server counts as having failed if it sent no song, doesn't send that one again, or now sends one of the others. A server that fails the same songs twice, while it sends others, passes this check.
+
+The run also fails if every slot of the week would be empty for want of a usable song, as when the lists are empty or no record has a sound code. The message gives the first song that was skipped and why, or says that the lists are empty. If any slot is filled, or is blocked by a rule, the log is saved.
 
 Apart from waiting on the request limit, a week that can be filled takes about a second. Rules that the library can't meet are slower, since every blocked slot may use the whole limit: at 200 steps, a week of 2,016 slots from 2,100 songs took 47 seconds with a third of its slots blocked. The time grows with the limit, the blocked slots, the songs and the artist separation. If it's too slow, lower `max_steps_back`.
 
@@ -154,6 +156,7 @@ Three things that many of the proofs rely on are only tested:
 |-|-|
 | The log has one row for each slot that the clocks mark in that week, in on-air order | The heading, and how a slot's time and category are written |
 | It's only saved once the whole week is worked out. Its CSV reads back as that week, apart from the ' before a cell that could run as a formula | That a failed or killed run leaves the old log or a whole new one, and the exit codes |
+| It's only saved if some slot has a song or was blocked by a rule, or the week has no slots | That a log with one such slot is saved |
 | Saving at `--out` is the only change to any file. Before that, the run checks that `--out` isn't last week's log | That the check sees through links, and that `--out` can't be the station file |
 
 A few assumptions are checked as the program runs, such as that the search stays inside its lists. If one is false, the run stops without saving.

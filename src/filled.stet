@@ -71,6 +71,28 @@ pub fn Filled.remove_last(edit self) {
   @tried = proof_only(@tried[..@tried.size - 1])
 }
 
+// Returns true if there are slots, and each is empty because it had no song to try.
+pub fn Filled.lacks_usable_songs(self) -> Bool {
+  claim result == not (@log.slots.is_empty() or @has_found_a_song())
+
+  prove every gap in @gaps { gap.ruled_out.is_empty() == (gap.usable_songs == 0) } by {
+    if gap.usable_songs > 0 {
+      prove not @log.slots.is_empty() and @tried[gap.at].has(@tried[gap.at][0])
+    }
+
+    if not gap.ruled_out.is_empty() { prove gap.ruled_out[0].1 > 0 }
+  }
+
+  not @log.slots.is_empty()
+    and @log.slots.all(slot => slot is none)
+    and @gaps.all(gap => gap.usable_songs == 0)
+}
+
+// Some slot has a song, or was blocked by a rule.
+pub spec fn Filled.has_found_a_song(self) -> Bool {
+  (any slot in @log.slots { slot is not none }) or any gap in @gaps { not gap.ruled_out.is_empty() }
+}
+
 fn gap_after(log: ProgramLog, blocked: [Frozen<Song>]) -> Gap {
   proved require every song in blocked { not log.fits(song.value) }
   claim result.at == log.slots.size

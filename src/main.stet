@@ -10,7 +10,7 @@ import ./clocks { Category, Slot, WeekStart }
 import ./filled { Filled }
 import ./filler { Job }
 import ./last_week { LastWeek }
-import ./library { Library }
+import ./library { Library, LibraryFailure }
 import ./log_reader
 import ./report
 import ./songs { Song }
@@ -125,6 +125,7 @@ fn fill_week(
   }
 
   claim if succeeds { keeps_named_songs(slots, result) }
+  claim if succeeds { slots.is_empty() or result.has_found_a_song() }
 
   // A list is only asked for if a slot has that category.
   claim before Library.song_ids(_, asked) {
@@ -163,6 +164,10 @@ fn fill_week(
 
   filled = filler.fill(job, edit songs)
   songs.confirm_skips(has_listed: not job.song_ids.is_empty())
+  if filled.lacks_usable_songs() {
+    fail LibraryFailure { message: report.no_usable_song(songs.skipped) }
+  }
+
   filled
 }
 
@@ -173,7 +178,7 @@ fn run(options: Options) -> Bool {
 
   // Unless the week has no slots, one of them has a song or was blocked by a rule.
   claim before io.save(_, _) {
-    last fill_week returned filled and (filled.log.slots.is_empty() or has_found_a_song(filled))
+    last fill_week returned filled and (filled.log.slots.is_empty() or filled.has_found_a_song())
   }
 
   // It never takes the place of last week's log.
@@ -264,11 +269,6 @@ spec fn keeps_named_songs(slots: [Slot], filled: Filled) -> Bool {
   every at, slot in slots {
     if slot.source is :song(id) and filled.log.slots.get(at) is some(some(song)) { song.id == id }
   }
-}
-
-spec fn has_found_a_song(filled: Filled) -> Bool {
-  (any slot in filled.log.slots { slot is not none })
-    or any gap in filled.gaps { not gap.ruled_out.is_empty() }
 }
 
 spec fn was_listed(category: Category, ids: [Text]) -> Bool {

@@ -450,12 +450,12 @@ test "an id that can't go in a request is skipped, and never asked for" {
 }
 
 test "an id that can't go in a request is no sign of an outage" {
-  with_gold(() => {
+  with_slots([gold, song_t, gold], () => {
     list_songs("gold", [""])
     result = run_command(command)
     expect result.exit_code == 1 and result.stderr == unusable_id_line("")
-    expect saved_rows().count(row => row.ends_with(",the category has no usable song")) == 3
-    expect Peers.requests.size == 1
+    expect saved_rows().count(row => row.ends_with(",the category has no usable song")) == 2
+    expect Peers.requests.size == 2
   })
 }
 
@@ -467,9 +467,11 @@ test "an id that can't go in a request is no sign that the server is up" {
     expect result.exit_code == 3 and result.stderr.contains("isn't sending them")
     expect read_file("log.csv") == old_log
 
-    // Here the only song that it sent is skipped too, for its sound code.
+    // Here the only song that it sent is skipped too, for its sound code. That's no outage.
     list_songs("gold", ["", "x", "cXX"])
-    expect run_command(command).exit_code == 1
+    expect_old_log_stays(
+      "{no_song} (skipped song \"\": its id can't go in a request to the library server)"
+    )
   })
 }
 
@@ -974,5 +976,21 @@ test "a week whose slots are all blocked by a rule is saved" {
     _ = write_last_week([played("a")])
     expect run_command(next_week).exit_code == 1 and saved_ids() == ["", "", ""]
     expect saved_rows().all(row => row.ends_with(",blocked by artist separation (1 of 1 song)"))
+  })
+}
+
+test "if the only slot names a song whose code isn't defined, the old log stays" {
+  with_slots([song_t], () => {
+    set_song("t", "The Swifts", "ZZ")
+    expect_old_log_stays(
+      "{no_song} (skipped song \"t\": the station hasn't defined its sound code, \"ZZ\")"
+    )
+  })
+}
+
+test "a week with no slots is saved" {
+  with_slots([], () => {
+    expect run_command(command) == CommandResult { stdout: "Filled 0 of 0 slots.\n" }
+    expect saved_rows() == []
   })
 }

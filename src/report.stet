@@ -89,6 +89,16 @@ pub fn skipped_song(id: Str, reason: SkipReason) -> Text {
   "skipped song \"{id}\": {reason.problem()}"
 }
 
+// If no song was skipped either, there were none to try.
+pub fn no_usable_song(skipped: Map<Text, SkipReason>) -> Text {
+  why: Text = match skipped.entry_list().first() {
+    some(first) => skipped_song(first.key, first.value)
+    none => "the library server's lists are empty"
+  }
+
+  "no slot has a usable song ({why})"
+}
+
 pub fn undefined_code(code: Str, row: Int) -> Text {
   "in last week's log, row {row}: the station hasn't defined the sound code \"{code}\", so it counts as blank"
 }
