@@ -994,3 +994,23 @@ test "a week with no slots is saved" {
     expect saved_rows() == []
   })
 }
+
+// ## One artist, written in two ways
+
+test "names that differ in their quotes or their i's are kept apart, but other accents aren't" {
+  (first, second, ids) = each(
+    ("«Кино»", `"Кино"`, "a  b"),
+    ("\u{201a}Til Tuesday", "'Til Tuesday", "a  b"),
+    ("Barış Manço", "BARIŞ MANÇO", "a  b"),
+    ("Nilüfer", "NİLÜFER", "a  b"),
+    ("Barış Manço", "Baris Manco", "a b a"),
+  )
+  with_birds(() => {
+    list_songs("gold", ["a", "b"])
+    set_song("a", first, "FF")
+    set_song("b", second, "SM")
+    result = run_command(command)
+    expect saved_ids().join(" ") == ids
+    expect result.stdout.contains("00:20 gold: blocked by artist separation") == (ids == "a  b")
+  })
+}
