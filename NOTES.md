@@ -30,7 +30,7 @@
 - A named song takes no turn, so only artist separation keeps a category that lists it from playing it close by. Going back over its slot is a step, as with any other.
 - A slot's `song` is the id exactly as it's written, spaces and all. A `song` or `category` that's null is a mistake, even if the slot has the other.
 - A category may be called `song t`, and has nothing to do with a slot that names t. Their rows look the same, though, so in last week's log either can be a bookmark of that category.
-- Artists' names are compared without regard to case, wide or narrow letters, characters that can't be seen, the style of quotes and dashes, or the kind and number of spaces around their words. Otherwise they have to match, so names that differ by an accent, a missing space, "The" or "feat." are different artists.
+- Artists' names are compared without regard to case, wide or narrow letters, characters that can't be seen, the style of quotes and dashes, or the kind and number of spaces around their words. The marks ‘ ’ ʼ ´ \` ‚ ‛ ‹ › and ｀ count as ', and “ ” „ ‟ « and » count as ". The letters I, i, İ and ı count as one, with or without a further dot above. Otherwise names have to match, so those that differ by another accent, a missing space, "The" or "feat." are different artists.
 - Sound codes have to match exactly, in case and spacing. A song whose title is null or left out is still played.
 - Every day has 24 hours by the wall clock, even when the clocks change.
 - The station file is refused if it has an unknown field, a code that's defined twice, or a clock that gets no hour.

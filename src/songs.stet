@@ -40,7 +40,25 @@ pub fn artist_key(artist: Str) -> Text {
     if not is_unseen(c) { plain.push_char(plain_punctuation(c)) }
   }
 
-  unicode.words(unicode.name_key(unicode.nfkc(plain))).join(" ")
+  // Punctuation is made plain on both sides of NFKC, which takes ´ apart but turns a wide ` into `.
+  var key = ""
+  for c in with_plain_i(unicode.name_key(unicode.nfkc(plain))).chars {
+    key.push_char(plain_punctuation(c))
+  }
+
+  unicode.words(key).join(" ")
+}
+
+// Turkish pairs I with ı, and İ with i, so all four are one letter. In lower case İ is an i and a
+// dot above, and other accents may come between those.
+fn with_plain_i(lower_case: Str) -> Text {
+  var plain = "", is_on_i = false
+  for c in unicode.nfd(lower_case).replace("ı", "i").chars {
+    if unicode.category(c) is not :nonspacing_mark { is_on_i = c == 'i' }
+    if not (is_on_i and c == '\u{307}') { plain.push_char(c) }
+  }
+
+  unicode.nfc(plain)
 }
 
 fn is_unseen(c: Char) -> Bool {
@@ -50,7 +68,8 @@ fn is_unseen(c: Char) -> Bool {
 fn plain_punctuation(c: Char) -> Char {
   match c {
     '‘' | '’' | 'ʼ' | '´' | '`' => '\''
-    '“' | '”' | '„' => '"'
+    '\u{201a}' | '\u{201b}' | '\u{2039}' | '\u{203a}' => '\''  // low, reversed and angled
+    '“' | '”' | '„' | '\u{201f}' | '«' | '»' => '"'
     '−' => '-'  // the minus sign
     else => if unicode.category(c) is :dash_punctuation { '-' } else { c }
   }
