@@ -26,9 +26,11 @@ fn wait_steps(status: Int, wait: Duration) -> List<test_peers.Step> {
 }
 
 // Runs `ask` against a server that gives these replies in order, and then repeats the last. The
-// client may make three requests a second, and remembers two songs.
+// client may make three requests a second, and remembers two songs. `dials` says how each attempt
+// to connect goes, and its last is repeated too.
 fn exchange(
   replies: [Reply],
+  dials: [fake_net.ConnectOutcome] = [],
   ask: concurrent fn(edit Library) -> Text fails LibraryFailure,
 ) -> Exchange {
   site = web.site("http://library:80")
@@ -36,7 +38,7 @@ fn exchange(
   var requests = List<Request>()
   outcome = with_peers(
     1000h,
-    [test_peers.Server { port: 80 }],
+    [test_peers.Server { port: 80, dials }],
     [],
     (event, received) => {
       message = test_peers.read_http_message(edit received) else return []
@@ -59,8 +61,8 @@ fn exchange(
 }
 
 // Looks up each of the ids, and returns the songs' titles and then the reasons for any skips.
-fn look_up(replies: [Reply], ids: Str) -> Exchange {
-  exchange(replies, library => {
+fn look_up(replies: [Reply], ids: Str, dials: [fake_net.ConnectOutcome] = []) -> Exchange {
+  exchange(replies, dials, library => {
     var words = List<Text>()
     for id in ids.words() { words.push(library.song(id)?.title else "-") }
     for id, reason in library.skipped { words.push("{id}: {reason}") }
@@ -318,5 +320,12 @@ test "no second has more requests than the limit, counting retries" {
   replies = [Reply {}, Reply { status: 503 }, Reply {}, Reply {}, Reply { status: 502 }, Reply {}]
   times = look_up(replies, "a b c d e f g h i j k l").requests.map(request => request.at_ms)
   expect times.size == 14 and times[13] < 8_000
+  for at in 3..times.size { expect times[at] - times[at - 3] >= 1_000 }
+}
+
+test "a slow connection doesn't bring its request closer to the later ones" {
+  looked_up = look_up([Reply {}], "a b c d e f g", dials: [:delay(700), :delay(0)])
+  times = looked_up.requests.map(request => request.at_ms)
+  expect times.size == 7
   for at in 3..times.size { expect times[at] - times[at - 3] >= 1_000 }
 }
