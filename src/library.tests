@@ -10,7 +10,14 @@ const fast_female = Sound { tempo: "fast", voice: "female" }
 const good_song = `{"title": "Dawn", "artist": "The Owls", "sound_code": "FF", "year": 1999}`
 
 type Delivery = answer | ask_for_wait(Duration) | hang_up | stay_silent
-data Reply { status: Int = 200, body: Text = good_song, delivery: Delivery = :answer }
+
+data Reply {
+  status: Int = 200,
+  body: Text = good_song,
+  delivery: Delivery = :answer,
+  after_ms: Int = 5,
+}
+
 data Request { path: Text, at_ms: Int }
 data Exchange { answer: Text, requests: List<Request> }
 
@@ -45,7 +52,7 @@ fn exchange(
       reply = replies[min(requests.size, replies.size - 1)]
       requests.push(Request { path: message.words().list()[1], at_ms: event.at_ms })
       match reply.delivery {
-        :answer => test_peers.response_steps(5, reply.status, reply.body)
+        :answer => test_peers.response_steps(reply.after_ms, reply.status, reply.body)
         :ask_for_wait(wait) => wait_steps(reply.status, wait)
         :hang_up => [test_peers.Step { after_ms: 5, action: :close }]
         :stay_silent => []
@@ -327,5 +334,41 @@ test "a slow connection doesn't bring its request closer to the later ones" {
   looked_up = look_up([Reply {}], "a b c d e f g", dials: [:delay(700), :delay(0)])
   times = looked_up.requests.map(request => request.at_ms)
   expect times.size == 7
+  for at in 3..times.size { expect times[at] - times[at - 3] >= 1_000 }
+}
+
+// These are all inside the time that a try may take.
+type Tenths = Int where 0 <= it <= 30
+
+// A request may wait in a queue on its way in, so the server may count it as late as its reply.
+data SlowTry { to_connect: Tenths, in_queue: Tenths, is_retried: Bool }
+
+type SlowTries = List<SlowTry> where it.size <= 12
+
+test "however long each try takes to get there, no second has more requests than the limit" (
+  drawn: SlowTries,
+) {
+  // No song fails more than twice, and the last ones come as fast as they can.
+  tries = drawn + List.filled(6, SlowTry { to_connect: 0, in_queue: 0, is_retried: false })
+  replies = List.filled_by(tries.size, at => Reply {
+    status: if tries[at].is_retried and at % 3 != 2 { 503 } else { 200 },
+    after_ms: 100 * tries[at].in_queue,
+  })
+
+  ids = List.filled_by(replies.count(reply => reply.status == 200), at => "{at}").join(" ")
+  dials = tries.map(each => fake_net.ConnectOutcome.delay(100 * each.to_connect))
+  requests = look_up(replies, ids, dials).requests
+  expect requests.size == tries.size
+  for at in 3..requests.size {
+    expect requests[at].at_ms - (requests[at - 3].at_ms + replies[at - 3].after_ms) >= 1_000
+  }
+}
+
+test "a server that stalls, and then reads the tries that timed out, is still under the limit" {
+  stalled = each(1, 2)
+  replies = List.filled(stalled, Reply { delivery: :stay_silent }) + [Reply {}]
+  arrivals = look_up(replies, "a b c d e").requests.map(request => request.at_ms)
+  times = arrivals.map(arrival => max(arrival, arrivals[stalled]))
+  expect times.size == stalled + 5
   for at in 3..times.size { expect times[at] - times[at - 3] >= 1_000 }
 }
