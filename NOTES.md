@@ -9,7 +9,7 @@
 3. Checking a song against the slots just before it gives the same answer as counting from the start of the log.
 4. Going back stops at my limit. The slot is then left empty and listed with the rule that blocked it, and no rule is broken to fill it.
 5. A sound code is accepted if my station defined it, and any other text is rejected.
-6. A run never sends the library server more requests than its limit allows.
+6. A run never sends the library server more requests than its limit allows, even over a slow connection.
 7. A run that fails never leaves me with half a log.
 8. A run never replaces my log with one whose slots are empty because the server was down, or was sending only bad records.
 9. One song's bad or refused record, or its unusable id, costs me only that song, unless the server may have been down. I'm told which it is and why.
@@ -41,6 +41,7 @@
 - An id can't go in a request if it's empty, has a NUL, or could be taken for another path once a server decodes it, as with `..`, `a/../b` or `%2e`.
 - A skipped song only gets its line if its turn came, and the run doesn't end with exit code 3. If the server sent no good record, the run fails even where every slot names its song, and the failure names the first that was bad, refused or not UTF-8.
 - A request is tried up to five times after a 429, 502, 503, 504, a timeout or a lost connection. If the server asks for a wait first, the run waits, for as much as a day. Retries count toward the request limit, and each run counts only its own requests.
+- A try that gets no reply counts toward the limit until a period after the next reply, since the server may read it late. The retries still go out, so a server that stalls through more of them than its limit could read them all at once.
 - No song's record is remembered from one run to the next. One that's forgotten during a run is fetched again, and then counts as the server has it at that time.
 - The log replaces any file at `--out`, except the station file and last week's log. It's for a person with a spreadsheet, so it starts with a byte-order mark, and a cell that could run as a formula gets a ' before it.
 - With `--after`, the rows of last week's log count as the slots just before the new week, under today's station file. They may break the rules themselves. Going back never reaches into them, and they cause no request.

@@ -91,6 +91,8 @@ Its API is these two requests.
 | `GET /songs?category=gold` | `{"songs": ["g1", "g2"]}` |
 | `GET /songs/g1` | `{"title": "Dawn", "artist": "The Owls", "sound_code": "FF"}` |
 
+The request limit is on what the server receives in one run, retries included. A request may be held up on its way, so it counts until a whole period after its reply.
+
 A song is fetched when its turn first comes. Up to 100,000 songs are remembered for the rest of the run, so a blocked slot in a larger category would fetch it again and again.
 
 A song is skipped, with a line on standard error that gives its id and the reason, if:
@@ -116,8 +118,6 @@ Three things that many of the proofs rely on are only tested:
 - **Which spellings are one artist.** Only names that are identical are proved to be one.
 - **That a request asks for the right song or category.** The proofs take each reply to be about the one that was meant.
 - **Putting a finding into words.** That covers the reason for an empty slot, the summary's lines, and every message on standard error.
-
-[REVIEWS.md](REVIEWS.md) has cases where the first of those, and keeping to the request limit, went wrong.
 
 ### The rules
 
@@ -148,7 +148,7 @@ Three things that many of the proofs rely on are only tested:
 | A song is only skipped for one of the reasons under "The library server", and the reason that's noted is true. A song with a bad record is never played. Nothing is sent for an id that can't go in a request | Which ids can't go in a request. That, without `--after`, the log is the same as if the song weren't listed |
 | Fetching a song only stops the run if the request failed in some other way than those, or the reply was UTF-8 but couldn't be read or had none of the three fields | That a reply can be read whatever values its fields hold |
 | If a song was missing, refused, not UTF-8, bad or without an artist, the log is only saved after the check for an outage: the server sends a good record with an artist, and then that song is asked for again, with no better result | That this tells an outage from a song that's gone. That a song isn't otherwise fetched again while it's remembered |
-| Every request goes through one HTTP client, which is given the station's request limit | That the client keeps to the limit, and its retries |
+| Every request, and every retry, goes through one count, which is given the station's request limit | That the count keeps the server under the limit, however slow connecting is. When a request is retried |
 
 ### Saving the log
 

@@ -2,20 +2,14 @@
 import json { Json, RawJson }
 import lru
 import rate_limit
-import web
+import web { Http }
 import ./catalog { Catalog }
+import ./pacer { Pacer }
 import ./songs { Song, artist_key }
 import ./sound_codes { Codebook }
 
 // A song that has been forgotten is fetched again, so this only bounds the memory that's used.
 const default_cache_size = 100_000
-
-// What `get_json` would send. That has one failure for bad UTF-8 and for bad JSON.
-const json_request = web.Request {
-  headers: [("accept", "application/json")],
-  decompress: true,
-  allow_close_delimited: true,
-}
 
 pub type SkipReason =
   | unusable_id
@@ -49,6 +43,7 @@ pub fn SkipReason.problem(self) -> Text {
 
 pub type Library {
   api: web.Client,
+  pacer: Pacer,
   pub readonly codebook: Codebook,
   seen: lru.Lru<Text, Frozen<Song>>,
   pub readonly skipped: Map<Text, SkipReason> = Map(),  // the songs that can't be used, by id
@@ -57,6 +52,7 @@ pub type Library {
   claim every entry in @seen.entries {
     entry.value.id == entry.key and entry.value.is_coded_by(@codebook)
   }
+  claim @api.max_rate == @pacer.limit
   claim every method { identical(@api, old @api) }
 
 pub data LibraryFailure { message: Text }
@@ -76,9 +72,9 @@ pub fn Library.new(
   claim identical(result.codebook, codebook) and result.skipped.is_empty()
   claim result.api.max_rate == request_limit
 
-  // Every request only reads, so it's safe to send again. `max_rate` counts the retries too.
-  // Giving up loses the whole run, so only the number of tries ends them. By default the client
-  // would also give up on a long Retry-After, or on a server that often needs a second try.
+  // Every request only reads, so it's safe to send again. Giving up loses the whole run, so only
+  // the number of tries ends them. By default the client would also give up on a long Retry-After,
+  // or on a server that often needs a second try.
   retry = web.Retry {
     max_attempts: 5,
     first_delay: 1s,
@@ -87,22 +83,37 @@ pub fn Library.new(
     budget: false,
   }
 
+  // The pacer keeps to the limit. `max_rate` counts from the start of a try, so it isn't enough,
+  // but it adds a margin for a server whose clock runs slow, and a pause after a 429.
   Library {
     api: web.Client { site, retry, max_rate: request_limit },
+    pacer: Pacer(request_limit),
     codebook,
     seen: lru.Lru.new(max_entries: cache_size, max_weight: 0),
   }
 }
 
+// Asks as `get_json` does, but leaves the body unread, so that bad UTF-8 can be told from bad JSON.
+fn Library.get(edit self, path: Url) -> web.Response {
+  claim before web.Client.request(client, _, _) { client.max_rate == old @pacer.limit }
+
+  request = web.Request {
+    headers: [("accept", "application/json")],
+    decompress: true,
+    allow_close_delimited: true,
+  }
+
+  with Http = edit @pacer { @api.request(path, request) }
+}
+
 // Returns the ids of a category's songs, each once, in the server's order.
-pub fn Library.song_ids(self, category: Str) -> List<Text> {
-  claim before web.Client.get_json(client, _) { client.max_rate == @api.max_rate }
+pub fn Library.song_ids(edit self, category: Str) -> List<Text> {
   claim if succeeds {
-    last web.Client.get_json<Listing> returned sent
+    last web.Response.parse_json<Listing> returned sent
       and every id: Text { result.has(id) == sent.songs.has(id) }
   }
 
-  listing = @api.get_json<Listing>("/songs?category={category}") catch e {
+  listing = (@get("/songs?category={category}").parse_json<Listing>()) catch e {
     fail LibraryFailure { message: "can't list category \"{category}\": {e.operator_message()}" }
   }
 
@@ -157,7 +168,9 @@ fn SkipReason.evidence(self) -> Evidence {
 // Fails if a song may have been skipped because the server was down. It first sees that the server
 // is up, and then asks for each doubtful song again, so no single outage can pass both checks.
 // `has_listed` is false if no list was asked for, and only changes the message.
-pub fn Library.confirm_skips(self, has_listed: Bool) {
+pub fn Library.confirm_skips(edit self, has_listed: Bool) {
+  claim identical(@skipped, old @skipped)
+
   // Each song that was missing, refused, bad or without an artist was asked for again, and still
   // is.
   claim if succeeds {
@@ -187,7 +200,7 @@ pub fn Library.confirm_skips(self, has_listed: Bool) {
   is_up = @known_song() is some(known) and @is_sent(known)
   if not is_up { fail LibraryFailure { message: @outage_message(has_listed) } }
 
-  for id, reason in @skipped {
+  for id, reason in copy @skipped {
     if reason.evidence() is :may_be_down and @is_sent(id) {
       fail LibraryFailure {
         message: "the library server didn't send song \"{id}\" at first, so it may have been down",
@@ -225,7 +238,7 @@ fn Library.known_song(self) -> Text? {
 }
 
 // Asks the server again, whatever is remembered, and returns true for a good record with an artist.
-fn Library.is_sent(self, id: Str) -> Bool {
+fn Library.is_sent(edit self, id: Str) -> Bool {
   claim if succeeds { Library.fetch_song(_, id) called }
   claim if succeeds and not result { Library.fetch_song(_, id) failed SkipReason }
   claim if succeeds {
@@ -240,8 +253,7 @@ fn Library.is_sent(self, id: Str) -> Bool {
 
 // Only a 403, a 404 or a 410 says that the song can't be had. Skipping songs while the server is in
 // trouble would give a log that blames the rules for its empty slots.
-fn Library.fetch_song(self, id: Str) -> Song {
-  claim before web.Client.request(client, _, _) { client.max_rate == @api.max_rate }
+fn Library.fetch_song(edit self, id: Str) -> Song {
   claim before web.Client.request(_, _, _) { can_go_in_request(id) }
   claim before web.Response.parse_json<Metadata>(parsed) {
     last web.Client.request returned reply and identical(parsed, reply)
@@ -282,7 +294,7 @@ fn Library.fetch_song(self, id: Str) -> Song {
 
   if not can_go_in_request(id) { fail SkipReason.unusable_id }
 
-  response = @api.request("/songs/{id}", json_request) catch e {
+  response = @get("/songs/{id}") catch e {
     if e.cause is :missing { fail SkipReason.not_found }
     if e.code == "403" { fail SkipReason.refused }
     fail fetch_failure(id, e.operator_message())

@@ -12,6 +12,7 @@ import ./filler { Job }
 import ./last_week { LastWeek }
 import ./library { Library, LibraryFailure }
 import ./log_reader
+import ./pacer { Pacer }
 import ./report
 import ./songs { Song }
 import ./station { Station }
@@ -35,10 +36,12 @@ type Failure = bad_input(Text) | library_failed(Text) | write_failed(Text)
 claim never uses files except [files.read, io.is_same_file, io.save]
 claim never uses io.save except [run]
 
-// Every request goes through the one Library, whose client keeps to the request limit.
-claim never uses network except [web.Client.get_json, web.Client.request]
-claim never uses web.Client.get_json except [Library.song_ids]
-claim never uses web.Client.request except [Library.song_ids, Library.fetch_song]
+// Every try of every request goes through the one Library's pacer, which keeps to the request
+// limit.
+claim never uses network except [Pacer.send, Pacer.count_try]
+claim never uses web.Client.request except [Library.get]
+claim never uses Library.get except [Library.song_ids, Library.fetch_song]
+claim never uses Pacer.new except [Library.new]
 claim never uses Library.new except [run]
 
 // Every song that's played or tried was made from a reply of the library server.
@@ -240,9 +243,11 @@ fn run(options: Options) -> Bool {
 
   for id, reason in songs.skipped { Log.line(line_for(report.skipped_song(id, reason))) }
 
-  io.save(options.out.path(), report.log_csv(slots, filled)) catch e {
-    fail Failure.write_failed("can't save the log: {e}")
-  }
+  text = report.log_csv(slots, filled)
+  prove clocks.is_week_of(slots, setup.clocks, options.week)
+  prove keeps_named_songs(slots, filled)
+  prove report.spells_log(text, slots, filled)
+  io.save(options.out.path(), text) catch e { fail Failure.write_failed("can't save the log: {e}") }
 
   io.write_stdout(report.summary(slots, filled.gaps)) catch e {
     fail Failure.write_failed("the log was saved, but its summary couldn't be printed: {e}")

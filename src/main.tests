@@ -161,6 +161,16 @@ test "each song is fetched once, under the station's request limit" {
   })
 }
 
+test "a wait for the request limit may be far longer than a request may take" {
+  hourly = gold_station.replace(`"requests": 100, "seconds": 1`, `"requests": 1, "seconds": 3600`)
+  with_birds_at(hourly, () => {
+    Peers.script_replies("a", [FakeResponse { body: noon, delay_ms: 9_000 }])
+    expect run_command(command) == CommandResult { stdout: all_filled }
+    expect Peers.requests.size == 4
+    for at in 1..4 { expect Peers.requests[at] - Peers.requests[at - 1] >= 1h }
+  })
+}
+
 test "a mistake in the command or the station file is refused before any request" {
   (arguments, message) = each(
     ("x.json --week 2027-01-11 --out log.csv", "no such file"),
