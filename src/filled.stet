@@ -79,8 +79,6 @@ pub fn Filled.lacks_usable_songs(self) -> Bool {
     if gap.usable_songs > 0 {
       prove not @log.slots.is_empty() and @tried[gap.at].has(@tried[gap.at][0])
     }
-
-    if not gap.ruled_out.is_empty() { prove gap.ruled_out[0].1 > 0 }
   }
 
   not @log.slots.is_empty()

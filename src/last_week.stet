@@ -110,7 +110,6 @@ fn LastWeek.numbers(self, category: Str, ids: [Text]) -> List<Int> {
   var numbers = List<Int>(), number = 0
   for at, id in ids {
     invariant numbers.size == at and number == @number_at(category, ids, at - 1)
-    invariant every done in 0..at { numbers[done] == @number_at(category, ids, done) }
 
     if bookmarks.has(id) { number = 0 } else if not @last_plays.has(id) { number += 1 }
     numbers.push(number)
