@@ -117,6 +117,7 @@ fn day_of(date: time.Date) -> Day {
 
 // They're exactly the slots that the clocks mark, in the order that they go on air.
 pub spec fn is_week_of(slots: [Slot], clocks: [HourClock], start: time.Date) -> Bool {
+  opaque  // Otherwise the proof of main's `run` spends most of its time in here.
   is_in_air_order(slots)
     and (every slot in slots { is_marked(slot, clocks, start) })
     and every slot: Slot {

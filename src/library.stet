@@ -108,6 +108,10 @@ fn Library.get(edit self, path: Url) -> web.Response {
 
 // Returns the ids of a category's songs, each once, in the server's order.
 pub fn Library.song_ids(edit self, category: Str) -> List<Text> {
+  claim before web.Response.parse_json<Listing>(parsed) {
+    last web.Client.request returned reply and identical(parsed, reply)
+  }
+
   claim if succeeds {
     last web.Response.parse_json<Listing> returned sent
       and every id: Text { result.has(id) == sent.songs.has(id) }

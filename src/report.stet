@@ -107,6 +107,7 @@ pub fn undefined_code(code: Str, row: Int) -> Text {
 
 // The text is CSV that reads back as the log's rows, whatever is in their cells.
 pub spec fn spells_log(text: [u8], slots: [Slot], filled: Filled) -> Bool {
+  opaque  // Otherwise the proof of main's `run` spends most of its time in here.
   text.starts_with(byte_order_mark) and any rows: List<List<Text>> {
     are_rows_of(rows, slots, filled)
       and csv.is_written_table(text[byte_order_mark.size..], rows, ',', for_people: true)
