@@ -1,5 +1,7 @@
 # Reviews
 
+Each review is of the commit that it names. The ticket "Five faults from the reviews" has since settled all that these two found, and README.md and NOTES.md say what holds today.
+
 ## 2027-01-07, at 06f5dca
 
 Two bugs, both small. None was found in the search, in slots that name their song, or in reading last week's log.
