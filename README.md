@@ -35,7 +35,7 @@ Last week's rows count as the slots just before the new week, so the rules hold 
 - Going down the server's list and wrapping round, the songs that weren't played are numbered 1, 2, 3 and so on, starting again at 1 after each bookmark.
 - Lower numbers go first. Ties go in the server's order, from just after the bookmark that was played last. A category with no bookmark starts at the top of its list.
 
-Some songs may still be passed over week after week, as when one artist has a long stretch of the list, or it has far more songs of one code than of another.
+Some songs may still be passed over week after week, as when one artist has a long stretch of the list. It can happen even if every artist is different, most often when one code has more songs than another.
 
 You can fill slots by hand in a spreadsheet, with songs that the library doesn't have. Save the log as UTF-8 CSV, with its rows in on-air order. These six columns are found by their headings, and any others are ignored:
 
@@ -136,7 +136,7 @@ Three things that many of the proofs rely on are only tested:
 |-|-|
 | A slot with a category only gets a song that the server listed for it. A list is only asked for if a slot has that category | |
 | A slot that names its song has that song or is empty | That it takes no turn in a category |
-| Each rotation starts with the songs that weren't played last week, by their numbers from each code's bookmark. The others follow, longest rested first | That its list is in the server's order, with each song once. That songs then take their turns in the rotation's order, even when going back. That weeks in a row play every song of some lists, such as one with as many fast songs as slow ones, sorted by code |
+| Each rotation starts with the songs that weren't played last week, by their numbers from each code's bookmark. The others follow, longest rested first | That its list is in the server's order, with each song once. That songs then take their turns in the rotation's order, even when going back. That weeks in a row play every song of some lists, such as 4,000 fast songs and then 4,000 slow ones |
 | A slot is only empty if every song that it could have was skipped, or would break a rule after the slots before it | |
 | The program notes every empty slot, and no filled one. For each, it finds exactly the rules that blocked its songs | That the log and the summary then show all of that, with the rule that blocked most first, and no song counted twice |
 | Going back from a blocked slot never takes more steps than the limit, and can't loop without taking any. It only gives up at the limit, or when it finds no earlier slot to blame | That it finds the slots to blame, and so fills the week whenever that can be done, given enough steps. Small weeks are compared with trying every log. That it wastes no step on a song that would fail like one it has tried |
