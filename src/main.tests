@@ -5,6 +5,9 @@ import server/scenarios {
   Behavior, CommandResult, FakeResponse, PeerRequest, Peers, check_all_or_nothing, check_concurrent,
   peer_address, read_file, run_command, set_peer, set_peer_behavior, write_file,
 }
+import ./runs/station_file {
+  TestClock, TestStation, across_midnight, category, gold, song, station_of,
+}
 import ./samples { Artist }
 
 with scenarios
@@ -64,42 +67,40 @@ FakeLibrary is Peers {
 
 with Peers = FakeLibrary {}
 
-// The week has two slots: the last of Monday and the first of Tuesday.
-const station_template = """
-  \{
-    "request_limit": \{"requests": 2, "seconds": 10},
-    "tempos": ["slow", "fast"],
-    "voices": ["female", "male"],
-    "sound_codes": \{
-      "FF": \{"tempo": "fast", "voice": "female"},
-      "FM": \{"tempo": "fast", "voice": "male"},
-      "SF": \{"tempo": "slow", "voice": "female"},
-      "SM": \{"tempo": "slow", "voice": "male"}
-    },
-    "rules": \{"max_tempo_run": 1, "max_voice_run": 1, "artist_separation": 1},
-    "max_steps_back": 1,
-    "clocks": [
-      \{"days": ["mon"], "hours": [23], "slots": [\{"minute": 55, "category": "MONDAY"}]},
-      \{"days": ["tue"], "hours": [0], "slots": [\{"minute": 0, "category": "TUESDAY"}]}
-    ]
-  }
-  """
+// Each has its artist and its sound code.
+const birds: Map<Text, (Text, Text)> = Map.of_pairs([
+  ("a", ("The Owls", "FF")),
+  ("b", ("The Larks", "SM")),
+  ("c", ("The Wrens", "FF")),
+  ("d", ("The Jays", "SM")),
+  ("e", ("The Crows", "FF")),
+])
+
+fn list_songs(category: Str, ids: [Text]) {
+  Peers.script(category, [json.object().texts("songs", ids).finish()])
+}
+
+fn set_song(id: Str, artist: Str, code: Str) {
+  Peers.script(id, [json.object().text("artist", artist).text("sound_code", code).finish()])
+}
 
 const command = "station.json --week 2027-01-11 --out log.csv"
 const old_log = "last week's log"
 
-fn with_station(monday: Str, tuesday: Str, scene: fn()) {
-  with_station_file(station_template.replace("MONDAY", monday).replace("TUESDAY", tuesday), scene)
-}
-
-fn with_station_file(contents: Str, scene: fn()) {
+// The library starts with the birds and the song t, and there's an old log at --out.
+fn with_station(station: TestStation = TestStation {}, scene: fn()) {
   variables: [Str] = ["LIBRARY_URL={peer_address("library")}"]
   scenarios.run(
     main,
     autostart: false,
     settings: variables,
-    files: [("station.json", contents), ("log.csv", old_log)],
-    scene,
+    files: [("station.json", station.file()), ("log.csv", old_log)],
+    () => {
+      list_songs("gold", birds.keys())
+      for id, (artist, code) in birds { set_song(id, artist, code) }
+      set_song("t", "The Swifts", "SM")
+      scene()
+    },
   )
 }
 
@@ -116,7 +117,7 @@ const changed_monday: List<Text> = [
 ]
 
 test "it goes back across midnight to fill the week" {
-  with_station("aFF+bSM", "cFF", () => {
+  with_station(across_midnight("aFF+bSM", "cFF"), () => {
     expect run_command(command) == CommandResult { stdout: "Filled 2 of 2 slots.\n" }
     expect saved_rows() == changed_monday
   })
@@ -124,7 +125,7 @@ test "it goes back across midnight to fill the week" {
 
 test "each rule holds across midnight, and is named when it blocks a slot" {
   (tuesday, rule) = each(("bFM", "tempo run"), ("bSF", "voice run"), ("aSM", "artist separation"))
-  with_station("aFF", tuesday, () => {
+  with_station(across_midnight("aFF", tuesday), () => {
     reason = "blocked by {rule} (1 of 1 song)"
     expect run_command(command) == CommandResult {
       exit_code: 1,
@@ -136,14 +137,14 @@ test "each rule holds across midnight, and is named when it blocks a slot" {
 }
 
 test "it goes back no further than the station's limit" {
-  with_station("aFF+bSF+dSM", "cFF", () => {
+  with_station(across_midnight("aFF+bSF+dSM", "cFF"), () => {
     expect run_command(command).exit_code == 1
     expect saved_ids() == ["aFF", ""]
   })
 }
 
 test "a song with an undefined sound code is never played, and is mentioned once" {
-  with_station("aXX+bSM", "aXX+cFF", () => {
+  with_station(across_midnight("aXX+bSM", "aXX+cFF"), () => {
     expect run_command(command) == CommandResult {
       stdout: "Filled 2 of 2 slots.\n",
       stderr: "logfill: skipped song \"aXX\": the station hasn't defined its sound code, \"XX\"\n",
@@ -154,7 +155,7 @@ test "a song with an undefined sound code is never played, and is mentioned once
 }
 
 test "each song is fetched once, under the station's request limit" {
-  with_station("aFF+bSM", "cFF+aFF", () => {
+  with_station(across_midnight("aFF+bSM", "cFF+aFF"), () => {
     expect run_command(command).exit_code == 0
     expect Peers.requests.size == 5
     for at in 2..5 { expect Peers.requests[at] - Peers.requests[at - 2] >= 10s }
@@ -162,8 +163,7 @@ test "each song is fetched once, under the station's request limit" {
 }
 
 test "a wait for the request limit may be far longer than a request may take" {
-  hourly = gold_station.replace(`"requests": 100, "seconds": 1`, `"requests": 1, "seconds": 3600`)
-  with_birds_at(hourly, () => {
+  with_station(TestStation { requests: 1, seconds: 3600 }, () => {
     Peers.script_replies("a", [FakeResponse { body: noon, delay_ms: 9_000 }])
     expect run_command(command) == CommandResult { stdout: all_filled }
     expect Peers.requests.size == 4
@@ -181,7 +181,7 @@ test "a mistake in the command or the station file is refused before any request
     ("LIBRARY_URL= {command}", "LIBRARY_URL"),
     ("LIBRARY_URL=library {command}", "LIBRARY_URL"),
   )
-  with_station("aFF", "bSM", () => {
+  with_station(across_midnight("aFF", "bSM"), () => {
     write_file("empty.json", "\{}")
     result = run_command(arguments)
     expect result.exit_code == 2 and result.stderr.contains(message)
@@ -190,7 +190,7 @@ test "a mistake in the command or the station file is refused before any request
 }
 
 test "if the server fails partway, the old log stays" {
-  with_station("aFF", "bSM", () => {
+  with_station(across_midnight("aFF", "bSM"), () => {
     set_peer_behavior("library", Behavior { path: "/songs/bSM", response: :status(503) })
     result = run_command(command)
     expect result.exit_code == 3 and result.stderr.contains(`can't fetch song "bSM"`)
@@ -199,7 +199,7 @@ test "if the server fails partway, the old log stays" {
 }
 
 test "a proxy that answers 404 for every song doesn't replace the old log" {
-  with_station("aFF", "bSM", () => {
+  with_station(across_midnight("aFF", "bSM"), () => {
     set_peer_behavior("library", Behavior { path: "/songs/", response: :status(404) })
     expect run_command(command).exit_code == 3
     expect read_file("log.csv") == old_log
@@ -227,7 +227,7 @@ fn each_outage_reply() -> FakeResponse {
 test "no outage changes the log, whenever it comes and whatever it answers" {
   reply = each_outage_reply()
   (start, length) = (each(0..10), each(1, 2, 3, 4, 99))
-  with_station("gone+aFF+bSM", "cFF", () => {
+  with_station(across_midnight("gone+aFF+bSM", "cFF"), () => {
     Peers.plan_outage(Outage { start, end: start + length, reply })
     exit_code = run_command(command).exit_code
     if exit_code == 0 {
@@ -240,7 +240,7 @@ test "no outage changes the log, whenever it comes and whatever it answers" {
 }
 
 test "a message can't pass on the server's control characters" {
-  with_station("aFF", "bSM", () => {
+  with_station(across_midnight("aFF", "bSM"), () => {
     body = `{"artist": "a", "sound_code": "\u001b[2J\n"}`
     set_peer_behavior("library", Behavior { path: "/songs/aFF", response: :status(200), body })
     result = run_command(command)
@@ -250,7 +250,7 @@ test "a message can't pass on the server's control characters" {
 }
 
 test "a flaky server gives the right log or none" {
-  with_station("aFF+bSM", "cFF", () => {
+  with_station(across_midnight("aFF+bSM", "cFF"), () => {
     set_peer("library", :flaky(30))
     exit_code = simulate(only: [], () => run_command(command).exit_code)
     if exit_code == 0 {
@@ -262,60 +262,27 @@ test "a flaky server gives the right log or none" {
 }
 
 test "a log that can't be saved is a failure" {
-  with_station("aFF", "bSM", () => {
+  with_station(across_midnight("aFF", "bSM"), () => {
     result = run_command("station.json --week 2027-01-11 --out missing/log.csv")
     expect result.exit_code == 4 and result.stderr.contains("can't save the log")
   })
 }
 
 test "whatever fails, the log is the old one or the new one" {
-  with_station("aFF", "bSM", () => check_all_or_nothing(command))
+  with_station(across_midnight("aFF", "bSM"), () => check_all_or_nothing(command))
 }
 
 test "two runs at once leave one whole log" {
-  with_station("aFF", "bSM", () => check_concurrent(command, command.replace("01-11", "01-18")))
+  with_station(
+    across_midnight("aFF", "bSM"),
+    () => check_concurrent(command, command.replace("01-11", "01-18")),
+  )
 }
 
 // ## Bad records
 
-const gold_station = """
-  \{
-    "request_limit": \{"requests": 100, "seconds": 1},
-    "tempos": ["slow", "fast"],
-    "voices": ["female", "male"],
-    "sound_codes": \{
-      "FF": \{"tempo": "fast", "voice": "female"},
-      "SM": \{"tempo": "slow", "voice": "male"},
-      "12": \{"tempo": "slow", "voice": "female"}
-    },
-    "rules": \{"max_tempo_run": 2, "max_voice_run": 2, "artist_separation": 1},
-    "max_steps_back": 10,
-    "clocks": [
-      \{"days": ["mon"], "hours": [0], "slots": [
-        \{"minute": 0, "category": "gold"},
-        \{"minute": 20, "category": "gold"},
-        \{"minute": 40, "category": "gold"}
-      ]}
-    ]
-  }
-  """
-
 const noon = `{"title": "Noon", "artist": "The Wrens", "sound_code": "12"}`
 const all_filled = "Filled 3 of 3 slots.\n"
-
-fn list_songs(category: Str, ids: [Text]) {
-  Peers.script(category, [json.object().texts("songs", ids).finish()])
-}
-
-// There are three slots of gold, which lists a, x and b. The records of a and b are good.
-fn with_gold(scene: fn()) {
-  with_station_file(gold_station, () => {
-    list_songs("gold", ["a", "x", "b"])
-    Peers.script("a", [`{"title": "Dawn", "artist": "The Owls", "sound_code": "FF"}`])
-    Peers.script("b", [`{"title": "Dusk", "artist": "The Larks", "sound_code": "SM"}`])
-    scene()
-  })
-}
 
 test "a song with a bad record is skipped, at the same cost in requests as a missing one" {
   (record, why) = each(
@@ -328,7 +295,8 @@ test "a song with a bad record is skipped, at the same cost in requests as a mis
       "its title, artist and sound code are all null",
     ),
   )
-  with_gold(() => {
+  with_station(() => {
+    list_songs("gold", ["a", "x", "b"])
     Peers.script("x", [record])
     expect run_command(command)
       == CommandResult { stdout: all_filled, stderr: "logfill: skipped song \"x\": {why}\n" }
@@ -338,7 +306,8 @@ test "a song with a bad record is skipped, at the same cost in requests as a mis
 
 test "a song is played if its code is digits in quotes, or its title is null or left out" {
   record = each(noon, noon.replace(`"Noon"`, "null"), noon.replace(`"title": "Noon", `, ""))
-  with_gold(() => {
+  with_station(() => {
+    list_songs("gold", ["a", "x", "b"])
     Peers.script("x", [record])
     expect run_command(command) == CommandResult { stdout: all_filled }
     expect saved_ids() == ["a", "x", "b"]
@@ -346,7 +315,8 @@ test "a song is played if its code is digits in quotes, or its title is null or 
 }
 
 test "a server that only sends bad records doesn't replace the old log" {
-  with_gold(() => {
+  with_station(() => {
+    list_songs("gold", ["a", "x", "b"])
     for id in ["a", "x", "b"] {
       Peers.script(id, [noon.replace(`"The Wrens"`, `["A", "B"]`)])
     }
@@ -356,7 +326,8 @@ test "a server that only sends bad records doesn't replace the old log" {
 }
 
 test "a bad record that's good when it's asked for again was an outage" {
-  with_gold(() => {
+  with_station(() => {
+    list_songs("gold", ["a", "x", "b"])
     Peers.script("x", [`{"title": 503}`, noon])
     expect run_command(command).exit_code == 3 and read_file("log.csv") == old_log
   })
@@ -370,7 +341,8 @@ test "a reply that's no record, or no list of ids, stops the run" {
     ("gold", `{"songs": ["a", 7, "b"]}`),
     ("gold", `{"songs": ["a", null, "b"]}`),
   )
-  with_gold(() => {
+  with_station(() => {
+    list_songs("gold", ["a", "x", "b"])
     Peers.script(name, [body])
     expect run_command(command).exit_code == 3 and read_file("log.csv") == old_log
   })
@@ -414,7 +386,7 @@ fn Record.flaw(self) -> Text? {
 test "whatever the records hold, the run is the one without the bad ones, and names those" (
   records: Records,
 ) {
-  with_gold(() => {
+  with_station(() => {
     ids = List.filled_by(records.size, at => "s{at}")
     var lines = List<Text>(), others = List<Text>()
     for at, record in records {
@@ -451,7 +423,7 @@ fn unusable_id_line(id: Str) -> Text {
 }
 
 test "an id that can't go in a request is skipped, and never asked for" {
-  with_gold(() => {
+  with_station(() => {
     list_songs("gold", ["", "a", "..", "b"])
     expect run_command(command)
       == CommandResult { stdout: all_filled, stderr: unusable_id_line("") + unusable_id_line("..") }
@@ -460,7 +432,7 @@ test "an id that can't go in a request is skipped, and never asked for" {
 }
 
 test "an id that can't go in a request is no sign of an outage" {
-  with_slots([gold, song_t, gold], () => {
+  with_station(station_of([gold, song("t"), gold]), () => {
     list_songs("gold", [""])
     result = run_command(command)
     expect result.exit_code == 1 and result.stderr == unusable_id_line("")
@@ -470,7 +442,7 @@ test "an id that can't go in a request is no sign of an outage" {
 }
 
 test "an id that can't go in a request is no sign that the server is up" {
-  with_gold(() => {
+  with_station(() => {
     list_songs("gold", ["", "x"])
     Peers.script("x", [`{"title": 503}`])
     result = run_command(command)
@@ -489,30 +461,6 @@ test "an id that can't go in a request is no sign that the server is up" {
 
 const next_week = "station.json --week 2027-01-11 --after last.csv --out log.csv"
 const log_heading = "date,day,time,category,song_id,title,artist,sound_code,tempo,voice,why_empty"
-
-// Each has its artist and its sound code.
-const birds: Map<Text, (Text, Text)> = Map.of_pairs([
-  ("a", ("The Owls", "FF")),
-  ("b", ("The Larks", "SM")),
-  ("c", ("The Wrens", "FF")),
-  ("d", ("The Jays", "SM")),
-  ("e", ("The Crows", "FF")),
-])
-
-fn set_song(id: Str, artist: Str, code: Str) {
-  Peers.script(id, [json.object().text("artist", artist).text("sound_code", code).finish()])
-}
-
-// There are three slots of gold, which lists a to e.
-fn with_birds(scene: fn()) { with_birds_at(gold_station, scene) }
-
-fn with_birds_at(station_file: Str, scene: fn()) {
-  with_station_file(station_file, () => {
-    list_songs("gold", birds.keys())
-    for id, (artist, code) in birds { set_song(id, artist, code) }
-    scene()
-  })
-}
 
 // These return a row from its category to its sound code.
 fn played(id: Str) -> Text { "gold,{id},,{birds[id].0},{birds[id].1}" }
@@ -533,7 +481,7 @@ fn expect_next_week(ids: Str) {
 }
 
 test "three weeks in a row work through a category" {
-  with_birds(() => {
+  with_station(() => {
     expect run_command(command).exit_code == 0 and saved_ids() == ["a", "b", "c"]
     for (week, ids) in [("2027-01-18", "d e a"), ("2027-01-25", "b c d")] {
       write_file("last.csv", read_file("log.csv") else panic("it was just saved"))
@@ -546,7 +494,7 @@ test "three weeks in a row work through a category" {
 }
 
 test "a slow song at the end of the list doesn't keep the fast ones before it from their turns" {
-  with_birds(() => {
+  with_station(() => {
     list_songs("gold", ["a", "b", "c", "d", "e", "f"])
     for id in ["a", "b", "c", "d", "e"] { set_song(id, "Artist {id}", "FF") }
     set_song("f", "Artist f", "SM")
@@ -570,7 +518,7 @@ test "a rotation goes on from the bookmark, and then by each song's last play" {
     ([played("c").replace("gold", "hits")], "a b d"),
   ]
   (rows, ids) = each(cases)
-  with_birds(() => {
+  with_station(() => {
     _ = write_last_week(rows)
     expect_next_week(ids)
     expect not Peers.asked_for.has("z") and not Peers.asked_for.has("hits")
@@ -586,14 +534,14 @@ test "a row that was filled by hand counts as it's written" {
     ([by_hand("THE  OWLS", "")], "b a c"),
   ]
   (rows, ids) = each(cases)
-  with_birds(() => {
+  with_station(() => {
     _ = write_last_week(rows)
     expect_next_week(ids)
   })
 }
 
 test "a code that the station doesn't define counts as blank, and is mentioned once" {
-  with_birds(() => {
+  with_station(() => {
     _ = write_last_week([by_hand("Guest", "FF")] + List.filled(each(1, 2), by_hand("Other", "ff")))
     expect run_command(next_week) == CommandResult {
       stdout: all_filled,
@@ -605,7 +553,7 @@ test "a code that the station doesn't define counts as blank, and is mentioned o
 }
 
 test "a slot that last week's log blocks is reported like any other" {
-  with_birds(() => {
+  with_station(() => {
     list_songs("gold", ["a"])
     last_log = write_last_week([played("a")])
     result = run_command(next_week)
@@ -623,7 +571,7 @@ test "a slot that last week's log blocks is reported like any other" {
 
 test "a log that a spreadsheet saved again still counts" {
   (artist, cell) = each(("-M-", "'-M-"), ("'Til Tuesday", "'Til Tuesday"))
-  with_birds(() => {
+  with_station(() => {
     set_song("a", artist, "FF")
     write_file(
       "last.csv",
@@ -661,7 +609,7 @@ test "a mistake in last week's log is refused after the station file's, and befo
     (next_week.replace("last.csv", "x.csv"), good, "no such file"),
     (next_week.replace("station.json", "last.csv"), "", "in the station file"),
   )
-  with_birds(() => {
+  with_station(() => {
     write_file("last.csv", last_log)
     result = run_command("{each("", "LIBRARY_URL= ")}{arguments}")
     expect result.exit_code == 2 and result.stdout == "" and result.stderr.contains(message)
@@ -672,29 +620,8 @@ test "a mistake in last week's log is refused after the station file's, and befo
 
 // ## Slots that name their songs
 
-const gold = `"category": "gold"`
-const song_t = `"song": "t"`
-
-// Returns the gold station with these slots, each given as its fields other than the minute.
-fn station_with(slots: [Str]) -> Text {
-  listed = List.filled_by(
-    slots.size,
-    at => ["\{\"minute\": {at * 20}", copy slots[at]].filter(part => not part.is_empty()).join(", ")
-      + "}",
-  )
-  "{gold_station.cut_text(`"slots"`).0}\"slots\": [{listed.join(", ")}]}]}"
-}
-
-// Gold lists a to e, and the song t is in no category.
-fn with_slots(slots: [Str], scene: fn()) {
-  with_birds_at(station_with(slots), () => {
-    set_song("t", "The Swifts", "SM")
-    scene()
-  })
-}
-
 test "a slot gets the song that it names, which is in no category" {
-  with_slots([gold, song_t, gold], () => {
+  with_station(station_of([gold, song("t"), gold]), () => {
     expect run_command(command) == CommandResult { stdout: all_filled }
     expect saved_rows() == [
       "2027-01-11,mon,00:00,gold,a,,The Owls,FF,fast,female,",
@@ -706,30 +633,29 @@ test "a slot gets the song that it names, which is in no category" {
 }
 
 test "a named song plays in every hour that follows its clock, and is fetched once" {
-  slots = [gold, song_t, gold]
-  with_slots(slots, () => {
-    write_file("station.json", station_with(slots).replace(`["mon"]`, `["mon", "tue"]`))
+  clock = TestClock { days: ["mon", "tue"], slots: [gold, song("t"), gold] }
+  with_station(TestStation { clocks: [clock] }, () => {
     expect run_command(command) == CommandResult { stdout: "Filled 6 of 6 slots.\n" }
     expect saved_ids().join(" ") == "a t b c t d" and Peers.requests.size == 6
   })
 }
 
 test "no list is asked for on a named song's account" {
-  with_slots([song_t], () => {
+  with_station(station_of([song("t")]), () => {
     expect run_command(command) == CommandResult { stdout: "Filled 1 of 1 slot.\n" }
     expect saved_ids() == ["t"] and Peers.requests.size == 1
   })
 }
 
 test "a named song keeps its place in a category that lists it" {
-  with_slots([`"song": "b"`, gold, gold], () => {
+  with_station(station_of([song("b"), gold, gold]), () => {
     expect run_command(command) == CommandResult { stdout: all_filled }
     expect saved_ids() == ["b", "a", "b"] and Peers.requests.size == 3
   })
 }
 
 test "a song that was named last week counts as played, and isn't the bookmark" {
-  with_birds(() => {
+  with_station(() => {
     _ = write_last_week([played("c"), played("a").replace("gold", "song a")])
     expect_next_week("d e b")
   })
@@ -744,7 +670,7 @@ test "a named song that's skipped leaves its slot empty" {
     ("t", some(copy `{"title": 1999}`), "its title isn't text"),
     ("..", none, "its id can't go in a request to the library server"),
   )
-  with_slots([gold, "\"song\": \"{id}\"", gold], () => {
+  with_station(station_of([gold, song(id), gold]), () => {
     if record is some(body) { Peers.script(id, [body]) }
     expect run_command(command) == CommandResult {
       exit_code: 1,
@@ -759,7 +685,7 @@ test "a named song that's skipped leaves its slot empty" {
 
 test "if every slot names its song and the server sends none, the old log stays" {
   (id, detail) = each(("gone", ""), ("t", ` (for song "t", its title isn't text)`))
-  with_slots(["\"song\": \"{id}\""], () => {
+  with_station(station_of([song(id)]), () => {
     Peers.script("t", [`{"title": 503}`])
     expect run_command(command) == CommandResult {
       exit_code: 3,
@@ -773,7 +699,7 @@ test "if every slot names its song and the server sends none, the old log stays"
 test "no outage empties a named song's slot, though no list is asked for" {
   reply = each_outage_reply()
   (start, length) = (each(0..6), each(1, 2, 3, 99))
-  with_slots([song_t, `"song": "gone"`, `"song": "a"`], () => {
+  with_station(station_of([song("t"), song("gone"), song("a")]), () => {
     Peers.plan_outage(Outage { start, end: start + length, reply })
     exit_code = run_command(command).exit_code
     if exit_code == 1 {
@@ -786,7 +712,7 @@ test "no outage empties a named song's slot, though no list is asked for" {
 }
 
 test "a named song that a rule blocks is reported like any other" {
-  with_slots([song_t, song_t, gold], () => {
+  with_station(station_of([song("t"), song("t"), gold]), () => {
     expect run_command(command) == CommandResult {
       exit_code: 1,
       stdout: "mon 2027-01-11 00:20 song t: blocked by artist separation (1 of 1 song)\nFilled 2 of 3 slots.\n",
@@ -797,7 +723,7 @@ test "a named song that a rule blocks is reported like any other" {
 }
 
 test "a category that's called \"song t\" isn't the song t" {
-  with_slots([`"category": "song t"`, song_t, `"category": "song t"`], () => {
+  with_station(station_of([category("song t"), song("t"), category("song t")]), () => {
     list_songs("song t", ["c", "e"])
     expect run_command(command) == CommandResult { stdout: all_filled }
     expect saved_ids() == ["c", "t", "e"]
@@ -807,16 +733,16 @@ test "a category that's called \"song t\" isn't the song t" {
 test "a slot needs either a category or a song, whose id is text that isn't blank" {
   one_of_them = `"clocks[0].slots[1]": must have a category or a song, but not both`
   (fields, message) = each(
-    (`"song": "t", "category": "gold"`, one_of_them),
-    ("", one_of_them),
-    (`"song": " "`, `"clocks[0].slots[1].song": can't be blank`),
-    (`"song": ""`, `"clocks[0].slots[1].song": can't be blank`),
-    (`"song": 12`, `"clocks[0].slots[1].song": must be a string`),
-    (`"song": null`, `"clocks[0].slots[1].song": is null`),
-    (`"song": null, "category": "gold"`, `"clocks[0].slots[1].song": is null`),
-    (`"song": "t", "category": null`, `"clocks[0].slots[1].category": is null`),
+    (song("t").text("category", "gold"), one_of_them),
+    (json.object(), one_of_them),
+    (song(" "), `"clocks[0].slots[1].song": can't be blank`),
+    (song(""), `"clocks[0].slots[1].song": can't be blank`),
+    (json.object().int("song", 12), `"clocks[0].slots[1].song": must be a string`),
+    (json.object().raw("song", "null"), `"clocks[0].slots[1].song": is null`),
+    (category("gold").raw("song", "null"), `"clocks[0].slots[1].song": is null`),
+    (song("t").raw("category", "null"), `"clocks[0].slots[1].category": is null`),
   )
-  with_slots([gold, fields, gold], () => {
+  with_station(station_of([gold, fields, gold]), () => {
     expect run_command(command)
       == CommandResult { exit_code: 2, stderr: "logfill: in the station file, {message}\n" }
     expect Peers.requests.is_empty() and read_file("log.csv") == old_log
@@ -843,7 +769,7 @@ test "a song that isn't UTF-8 or gets a 403 is skipped, as a missing one is" {
     (latin_1(), "its record isn't UTF-8"),
     (refused, "the library server refused it with a 403"),
   )
-  with_birds(() => {
+  with_station(() => {
     Peers.script_replies("b", [reply])
     expect run_command(command)
       == CommandResult { stdout: all_filled, stderr: "logfill: skipped song \"b\": {why}\n" }
@@ -852,7 +778,7 @@ test "a song that isn't UTF-8 or gets a 403 is skipped, as a missing one is" {
 }
 
 test "such a song that's sent when it's asked for again was an outage" {
-  with_birds(() => {
+  with_station(() => {
     Peers.script_replies("b", [each(refused, latin_1()), FakeResponse { body: dusk_record }])
     expect_old_log_stays(
       `the library server didn't send song "b" at first, so it may have been down`
@@ -865,7 +791,7 @@ test "if every song is like that, the old log stays" {
     (latin_1(), "its record isn't UTF-8"),
     (refused, "the library server refused it with a 403"),
   )
-  with_birds(() => {
+  with_station(() => {
     for id, _ in birds { Peers.script_replies(id, [reply]) }
     expect_old_log_stays(
       "the library server lists songs, but isn't sending them (for song \"a\", {why})"
@@ -881,7 +807,7 @@ test "any other failure for a song, or either of those for a list, stops the run
     ("gold", refused, `can't list category "gold"`),
     ("gold", latin_1(), `can't list category "gold"`),
   )
-  with_birds(() => {
+  with_station(() => {
     Peers.script_replies(name, [reply])
     result = run_command(command)
     expect result.exit_code == 3 and result.stderr.contains(message)
@@ -912,7 +838,7 @@ fn Mishap.reply(self) -> FakeResponse {
 test "whichever songs are refused or garbled, and however, the run goes as if they were missing" (
   mishaps: [Mishap?; 5],
 ) {
-  with_birds(() => {
+  with_station(() => {
     ids = birds.keys()
     for at, mishap in mishaps {
       if mishap is not none {
@@ -955,14 +881,14 @@ test "if no record has a code that the station defined, the old log stays" {
     (`"code": "FF"`, "it has no sound code"),
     (`"sound_code": "ZZ"`, `the station hasn't defined its sound code, "ZZ"`),
   )
-  with_birds(() => {
+  with_station(() => {
     for id, (artist, _) in birds { Peers.script(id, ["\{\"artist\": \"{artist}\", {field}}"]) }
     expect_old_log_stays("{no_song} (skipped song \"a\": {why})")
   })
 }
 
 test "if the only category is empty, or lists only an unusable id, the old log stays" {
-  with_birds(() => {
+  with_station(() => {
     list_songs("gold", [])
     expect_old_log_stays("{no_song} (the library server's lists are empty)")
 
@@ -974,14 +900,14 @@ test "if the only category is empty, or lists only an unusable id, the old log s
 }
 
 test "an empty category doesn't keep the others' songs from being saved" {
-  with_slots([gold, `"category": "hits"`, gold], () => {
+  with_station(station_of([gold, category("hits"), gold]), () => {
     list_songs("hits", [])
     expect run_command(command).exit_code == 1 and saved_ids() == ["a", "", "b"]
   })
 }
 
 test "a week whose slots are all blocked by a rule is saved" {
-  with_birds_at(gold_station.replace(`"artist_separation": 1`, `"artist_separation": 3`), () => {
+  with_station(TestStation { separation: 3 }, () => {
     list_songs("gold", ["a"])
     _ = write_last_week([played("a")])
     expect run_command(next_week).exit_code == 1 and saved_ids() == ["", "", ""]
@@ -990,7 +916,7 @@ test "a week whose slots are all blocked by a rule is saved" {
 }
 
 test "if the only slot names a song whose code isn't defined, the old log stays" {
-  with_slots([song_t], () => {
+  with_station(station_of([song("t")]), () => {
     set_song("t", "The Swifts", "ZZ")
     expect_old_log_stays(
       "{no_song} (skipped song \"t\": the station hasn't defined its sound code, \"ZZ\")"
@@ -999,7 +925,7 @@ test "if the only slot names a song whose code isn't defined, the old log stays"
 }
 
 test "a week with no slots is saved" {
-  with_slots([], () => {
+  with_station(station_of([]), () => {
     expect run_command(command) == CommandResult { stdout: "Filled 0 of 0 slots.\n" }
     expect saved_rows() == []
   })
@@ -1015,7 +941,7 @@ test "names that differ in their quotes or their i's are kept apart, but other a
     ("Nilüfer", "NİLÜFER", "a  b"),
     ("Barış Manço", "Baris Manco", "a b a"),
   )
-  with_birds(() => {
+  with_station(() => {
     list_songs("gold", ["a", "b"])
     set_song("a", first, "FF")
     set_song("b", second, "SM")
