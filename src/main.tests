@@ -111,6 +111,27 @@ fn saved_rows() -> List<Text> {
 
 fn saved_ids() -> List<Text> { saved_rows().map(row => csv.rows(row, ',')[0][4]) }
 
+// Expects that the run ended with this exit code, printed no summary and left the old log.
+fn expect_failure(result: CommandResult, exit_code: Int, saying: Str = "") {
+  expect result.exit_code == exit_code and result.stdout == "" and result.stderr.contains(saying)
+  expect read_file("log.csv") == old_log
+}
+
+// Expects that the usual command fails with exit code 3 and exactly this message.
+fn expect_old_log_stays(message: Str) {
+  result = run_command(command)
+  expect_failure(result, exit_code: 3)
+  expect result.stderr == "logfill: {message}\n"
+}
+
+// Expects that a mistake stops the run before it makes any request.
+fn expect_refusal(result: CommandResult, saying: Str = "") {
+  expect_failure(result, exit_code: 2, saying)
+  expect Peers.requests.is_empty()
+}
+
+const not_sending = "the library server lists songs, but isn't sending them"
+
 const changed_monday: List<Text> = [
   "2027-01-11,mon,23:55,aFF+bSM,bSM,Song bSM,b,SM,slow,male,",
   "2027-01-12,tue,00:00,cFF,cFF,Song cFF,c,FF,fast,female,",
@@ -183,26 +204,21 @@ test "a mistake in the command or the station file is refused before any request
   )
   with_station(across_midnight("aFF", "bSM"), () => {
     write_file("empty.json", "\{}")
-    result = run_command(arguments)
-    expect result.exit_code == 2 and result.stderr.contains(message)
-    expect Peers.requests.is_empty() and read_file("log.csv") == old_log
+    expect_refusal(run_command(arguments), saying: message)
   })
 }
 
 test "if the server fails partway, the old log stays" {
   with_station(across_midnight("aFF", "bSM"), () => {
     set_peer_behavior("library", Behavior { path: "/songs/bSM", response: :status(503) })
-    result = run_command(command)
-    expect result.exit_code == 3 and result.stderr.contains(`can't fetch song "bSM"`)
-    expect result.stdout == "" and read_file("log.csv") == old_log
+    expect_failure(run_command(command), exit_code: 3, saying: `can't fetch song "bSM"`)
   })
 }
 
 test "a proxy that answers 404 for every song doesn't replace the old log" {
   with_station(across_midnight("aFF", "bSM"), () => {
     set_peer_behavior("library", Behavior { path: "/songs/", response: :status(404) })
-    expect run_command(command).exit_code == 3
-    expect read_file("log.csv") == old_log
+    expect_old_log_stays(not_sending)
   })
 }
 
@@ -229,11 +245,11 @@ test "no outage changes the log, whenever it comes and whatever it answers" {
   (start, length) = (each(0..10), each(1, 2, 3, 4, 99))
   with_station(across_midnight("gone+aFF+bSM", "cFF"), () => {
     Peers.plan_outage(Outage { start, end: start + length, reply })
-    exit_code = run_command(command).exit_code
-    if exit_code == 0 {
+    result = run_command(command)
+    if result.exit_code == 0 {
       expect saved_rows().map(row => row.replace("gone+", "")) == changed_monday
     } else {
-      expect exit_code == 3 and read_file("log.csv") == old_log
+      expect_failure(result, exit_code: 3)
       expect Peers.requests.size > start  // It only stops for an outage that it met.
     }
   })
@@ -252,11 +268,11 @@ test "a message can't pass on the server's control characters" {
 test "a flaky server gives the right log or none" {
   with_station(across_midnight("aFF+bSM", "cFF"), () => {
     set_peer("library", :flaky(30))
-    exit_code = simulate(only: [], () => run_command(command).exit_code)
-    if exit_code == 0 {
+    result = simulate(only: [], () => run_command(command))
+    if result.exit_code == 0 {
       expect saved_rows() == changed_monday
     } else {
-      expect exit_code == 3 and read_file("log.csv") == old_log
+      expect_failure(result, exit_code: 3)
     }
   })
 }
@@ -264,7 +280,7 @@ test "a flaky server gives the right log or none" {
 test "a log that can't be saved is a failure" {
   with_station(across_midnight("aFF", "bSM"), () => {
     result = run_command("station.json --week 2027-01-11 --out missing/log.csv")
-    expect result.exit_code == 4 and result.stderr.contains("can't save the log")
+    expect_failure(result, exit_code: 4, saying: "can't save the log")
   })
 }
 
@@ -321,7 +337,7 @@ test "a server that only sends bad records doesn't replace the old log" {
       Peers.script(id, [noon.replace(`"The Wrens"`, `["A", "B"]`)])
     }
 
-    expect run_command(command).exit_code == 3 and read_file("log.csv") == old_log
+    expect_old_log_stays("{not_sending} (for song \"a\", its artist isn't text)")
   })
 }
 
@@ -329,7 +345,9 @@ test "a bad record that's good when it's asked for again was an outage" {
   with_station(() => {
     list_songs("gold", ["a", "x", "b"])
     Peers.script("x", [`{"title": 503}`, noon])
-    expect run_command(command).exit_code == 3 and read_file("log.csv") == old_log
+    expect_old_log_stays(
+      `the library server didn't send song "x" at first, so it may have been down`
+    )
   })
 }
 
@@ -344,7 +362,7 @@ test "a reply that's no record, or no list of ids, stops the run" {
   with_station(() => {
     list_songs("gold", ["a", "x", "b"])
     Peers.script(name, [body])
-    expect run_command(command).exit_code == 3 and read_file("log.csv") == old_log
+    expect_failure(run_command(command), exit_code: 3)
   })
 }
 
@@ -445,9 +463,7 @@ test "an id that can't go in a request is no sign that the server is up" {
   with_station(() => {
     list_songs("gold", ["", "x"])
     Peers.script("x", [`{"title": 503}`])
-    result = run_command(command)
-    expect result.exit_code == 3 and result.stderr.contains("isn't sending them")
-    expect read_file("log.csv") == old_log
+    expect_old_log_stays("{not_sending} (for song \"x\", its title isn't text)")
 
     // Here the only song that it sent is skipped too, for its sound code. That's no outage.
     list_songs("gold", ["", "x", "cXX"])
@@ -611,10 +627,8 @@ test "a mistake in last week's log is refused after the station file's, and befo
   )
   with_station(() => {
     write_file("last.csv", last_log)
-    result = run_command("{each("", "LIBRARY_URL= ")}{arguments}")
-    expect result.exit_code == 2 and result.stdout == "" and result.stderr.contains(message)
-    expect Peers.requests.is_empty()
-    expect read_file("log.csv") == old_log and read_file("last.csv") == last_log
+    expect_refusal(run_command("{each("", "LIBRARY_URL= ")}{arguments}"), saying: message)
+    expect read_file("last.csv") == last_log
   })
 }
 
@@ -687,12 +701,7 @@ test "if every slot names its song and the server sends none, the old log stays"
   (id, detail) = each(("gone", ""), ("t", ` (for song "t", its title isn't text)`))
   with_station(station_of([song(id)]), () => {
     Peers.script("t", [`{"title": 503}`])
-    expect run_command(command) == CommandResult {
-      exit_code: 3,
-      stderr: "logfill: the library server isn't sending the songs that the clocks name{detail}\n",
-    }
-
-    expect read_file("log.csv") == old_log
+    expect_old_log_stays("the library server isn't sending the songs that the clocks name{detail}")
   })
 }
 
@@ -701,11 +710,11 @@ test "no outage empties a named song's slot, though no list is asked for" {
   (start, length) = (each(0..6), each(1, 2, 3, 99))
   with_station(station_of([song("t"), song("gone"), song("a")]), () => {
     Peers.plan_outage(Outage { start, end: start + length, reply })
-    exit_code = run_command(command).exit_code
-    if exit_code == 1 {
+    result = run_command(command)
+    if result.exit_code == 1 {
       expect saved_ids() == ["t", "", "a"]
     } else {
-      expect exit_code == 3 and read_file("log.csv") == old_log
+      expect_failure(result, exit_code: 3)
       expect Peers.requests.size > start  // It only stops for an outage that it met.
     }
   })
@@ -743,9 +752,9 @@ test "a slot needs either a category or a song, whose id is text that isn't blan
     (song("t").raw("category", "null"), `"clocks[0].slots[1].category": is null`),
   )
   with_station(station_of([gold, fields, gold]), () => {
-    expect run_command(command)
-      == CommandResult { exit_code: 2, stderr: "logfill: in the station file, {message}\n" }
-    expect Peers.requests.is_empty() and read_file("log.csv") == old_log
+    result = run_command(command)
+    expect_refusal(result)
+    expect result.stderr == "logfill: in the station file, {message}\n"
   })
 }
 
@@ -757,11 +766,6 @@ const dusk_record = `{"title": "Dusk", "artist": "The Larks", "sound_code": "SM"
 // Its title is "Café" in Latin-1.
 fn latin_1() -> FakeResponse {
   FakeResponse { binary_body: dusk_record.bytes.replace("Dusk", ['C', 'a', 'f', 0xe9]) }
-}
-
-fn expect_old_log_stays(message: Str) {
-  expect run_command(command) == CommandResult { exit_code: 3, stderr: "logfill: {message}\n" }
-  expect read_file("log.csv") == old_log
 }
 
 test "a song that isn't UTF-8 or gets a 403 is skipped, as a missing one is" {
@@ -793,9 +797,7 @@ test "if every song is like that, the old log stays" {
   )
   with_station(() => {
     for id, _ in birds { Peers.script_replies(id, [reply]) }
-    expect_old_log_stays(
-      "the library server lists songs, but isn't sending them (for song \"a\", {why})"
-    )
+    expect_old_log_stays("{not_sending} (for song \"a\", {why})")
   })
 }
 
@@ -809,9 +811,7 @@ test "any other failure for a song, or either of those for a list, stops the run
   )
   with_station(() => {
     Peers.script_replies(name, [reply])
-    result = run_command(command)
-    expect result.exit_code == 3 and result.stderr.contains(message)
-    expect read_file("log.csv") == old_log
+    expect_failure(run_command(command), exit_code: 3, saying: message)
   })
 }
 
