@@ -2,140 +2,88 @@
 import csv
 import json
 import server/scenarios {
-  Behavior, CommandResult, FakeResponse, PeerRequest, Peers, check_all_or_nothing, check_concurrent,
+  Behavior, CommandResult, FakeResponse, Peers, check_all_or_nothing, check_concurrent,
   peer_address, read_file, run_command, set_peer, set_peer_behavior, write_file,
+}
+import ./runs/fake_library {
+  FakeLibrary, Outage, birds, dusk_record, latin_1, list_songs, noon, refused, set_song,
 }
 import ./runs/station_file {
   TestClock, TestStation, across_midnight, category, gold, song, station_of,
 }
-import ./samples { Artist }
 
-with scenarios
+with scenarios, Peers = FakeLibrary()
 
-// The requests from number `start` up to `end` get this reply, whatever they ask for.
-data Outage { start: Int, end: Int, reply: FakeResponse }
+pub const command = "station.json --week 2027-01-11 --out log.csv"
+pub const old_log = "last week's log"
+pub const all_filled = "Filled 3 of 3 slots.\n"
+pub const not_sending = "the library server lists songs, but isn't sending them"
+pub const no_song = "no slot has a usable song"
+pub const next_week = "station.json --week 2027-01-11 --after last.csv --out log.csv"
 
-// A category's name is its songs' ids with a + between them. An id is the song's artist, which is
-// one letter, and then its sound code. The song "gone" is listed, but isn't there.
-shared type FakeLibrary {
-  requests: List<Moment> = [],
-  asked_for: Set<Text> = Set(),  // categories and ids
-  outage: Outage? = none,
-  // Replies that take the place of those, by category or id. The last of each is repeated.
-  scripts: Map<Text, List<FakeResponse>> = Map(),
-}
+pub const log_heading =
+  "date,day,time,category,song_id,title,artist,sound_code,tempo,voice,why_empty"
 
-fn FakeLibrary.plan_outage(edit self, outage: Outage) { @outage = outage }
-
-fn FakeLibrary.script(edit self, take name: Text, take bodies: List<Text>) {
-  @scripts[name] = bodies.map(body => FakeResponse { body })
-}
-
-fn FakeLibrary.script_replies(edit self, take name: Text, take replies: List<FakeResponse>) {
-  @scripts[name] = replies
-}
-
-FakeLibrary is Peers {
-  fn respond(edit self, request: PeerRequest) -> FakeResponse {
-    @requests.push(request.at)
-    if @outage is some(outage) and outage.start <= @requests.size - 1 < outage.end {
-      return outage.reply
-    }
-
-    name = request.query.get("category") else request.route.last() else ""
-    @asked_for.add(name)
-    if edit @scripts.get(name) is some(replies) {
-      return if replies.size > 1 { replies.remove(0) } else { replies[0] }
-    }
-
-    match request.route {
-      ["GET", "songs", "gone"] => FakeResponse { status: 404 }
-      ["GET", "songs"] => {
-        ids = request.query["category"].split('+').map(id => "\"{id}\"")
-        FakeResponse { body: "\{\"songs\": [{ids.join(", ")}]}" }
-      }
-      ["GET", "songs", id] => FakeResponse {
-        body: `{"title": "Song ID", "artist": "WHO", "sound_code": "CODE"}`
-          .replace("ID", id)
-          .replace("WHO", id[..1])
-          .replace("CODE", id[1..]),
-      }
-      else => FakeResponse { status: 404 }
-    }
-  }
-}
-
-with Peers = FakeLibrary {}
-
-// Each has its artist and its sound code.
-const birds: Map<Text, (Text, Text)> = Map.of_pairs([
-  ("a", ("The Owls", "FF")),
-  ("b", ("The Larks", "SM")),
-  ("c", ("The Wrens", "FF")),
-  ("d", ("The Jays", "SM")),
-  ("e", ("The Crows", "FF")),
-])
-
-fn list_songs(category: Str, ids: [Text]) {
-  Peers.script(category, [json.object().texts("songs", ids).finish()])
-}
-
-fn set_song(id: Str, artist: Str, code: Str) {
-  Peers.script(id, [json.object().text("artist", artist).text("sound_code", code).finish()])
-}
-
-const command = "station.json --week 2027-01-11 --out log.csv"
-const old_log = "last week's log"
-
-// The library starts with the birds and the song t, and there's an old log at --out.
-fn with_station(station: TestStation = TestStation {}, scene: fn()) {
+// Runs the scene on a machine that has the station's file and an old log.
+pub fn with_station(station: TestStation = TestStation {}, scene: fn()) {
   variables: [Str] = ["LIBRARY_URL={peer_address("library")}"]
   scenarios.run(
     main,
     autostart: false,
     settings: variables,
     files: [("station.json", station.file()), ("log.csv", old_log)],
-    () => {
-      list_songs("gold", birds.keys())
-      for id, (artist, code) in birds { set_song(id, artist, code) }
-      set_song("t", "The Swifts", "SM")
-      scene()
-    },
+    scene,
   )
 }
 
-fn saved_rows() -> List<Text> {
+pub fn saved_rows() -> List<Text> {
   saved = read_file("log.csv") else panic("the station starts with a log")
   saved.lines()[1..].map(line => copy line)
 }
 
-fn saved_ids() -> List<Text> { saved_rows().map(row => csv.rows(row, ',')[0][4]) }
+pub fn saved_ids() -> List<Text> { saved_rows().map(row => csv.rows(row, ',')[0][4]) }
 
 // Expects that the run ended with this exit code, printed no summary and left the old log.
-fn expect_failure(result: CommandResult, exit_code: Int, saying: Str = "") {
+pub fn expect_failure(result: CommandResult, exit_code: Int, saying: Str = "") {
   expect result.exit_code == exit_code and result.stdout == "" and result.stderr.contains(saying)
   expect read_file("log.csv") == old_log
 }
 
 // Expects that the usual command fails with exit code 3 and exactly this message.
-fn expect_old_log_stays(message: Str) {
+pub fn expect_old_log_stays(message: Str) {
   result = run_command(command)
   expect_failure(result, exit_code: 3)
   expect result.stderr == "logfill: {message}\n"
 }
 
 // Expects that a mistake stops the run before it makes any request.
-fn expect_refusal(result: CommandResult, saying: Str = "") {
+pub fn expect_refusal(result: CommandResult, saying: Str = "") {
   expect_failure(result, exit_code: 2, saying)
   expect Peers.requests.is_empty()
 }
 
-const not_sending = "the library server lists songs, but isn't sending them"
-
-const changed_monday: List<Text> = [
+pub const changed_monday: List<Text> = [
   "2027-01-11,mon,23:55,aFF+bSM,bSM,Song bSM,b,SM,slow,male,",
   "2027-01-12,tue,00:00,cFF,cFF,Song cFF,c,FF,fast,female,",
 ]
+
+// These return a row from its category to its sound code.
+pub fn played(id: Str) -> Text { "gold,{id},,{birds[id].0},{birds[id].1}" }
+
+pub fn by_hand(artist: Str, code: Str) -> Text { "gold,,,{artist},{code}" }
+
+// Saves these rows as Sunday's, and returns the file's text.
+pub fn write_last_week(rows: [Text]) -> Text {
+  var text = "\u{feff}{log_heading}\r\n"
+  for at, row in rows { text.add("2027-01-10,sun,23:{at.zero_pad(2)},{row},,,\r\n") }
+  write_file("last.csv", text)
+  text
+}
+
+pub fn expect_next_week(ids: Str) {
+  expect run_command(next_week) == CommandResult { stdout: all_filled }
+  expect saved_ids().join(" ") == ids
+}
 
 test "it goes back across midnight to fill the week" {
   with_station(across_midnight("aFF+bSM", "cFF"), () => {
@@ -161,17 +109,6 @@ test "it goes back no further than the station's limit" {
   with_station(across_midnight("aFF+bSF+dSM", "cFF"), () => {
     expect run_command(command).exit_code == 1
     expect saved_ids() == ["aFF", ""]
-  })
-}
-
-test "a song with an undefined sound code is never played, and is mentioned once" {
-  with_station(across_midnight("aXX+bSM", "aXX+cFF"), () => {
-    expect run_command(command) == CommandResult {
-      stdout: "Filled 2 of 2 slots.\n",
-      stderr: "logfill: skipped song \"aXX\": the station hasn't defined its sound code, \"XX\"\n",
-    }
-
-    expect not saved_rows().any(row => row.contains("Song aXX"))
   })
 }
 
@@ -255,16 +192,6 @@ test "no outage changes the log, whenever it comes and whatever it answers" {
   })
 }
 
-test "a message can't pass on the server's control characters" {
-  with_station(across_midnight("aFF", "bSM"), () => {
-    body = `{"artist": "a", "sound_code": "\u001b[2J\n"}`
-    set_peer_behavior("library", Behavior { path: "/songs/aFF", response: :status(200), body })
-    result = run_command(command)
-    expect result.exit_code == 1 and result.stderr.contains("[2J")
-    expect result.stderr.lines().size == 1 and not result.stderr.contains("\u{1b}")
-  })
-}
-
 test "a flaky server gives the right log or none" {
   with_station(across_midnight("aFF+bSM", "cFF"), () => {
     set_peer("library", :flaky(30))
@@ -293,41 +220,6 @@ test "two runs at once leave one whole log" {
     across_midnight("aFF", "bSM"),
     () => check_concurrent(command, command.replace("01-11", "01-18")),
   )
-}
-
-// ## Bad records
-
-const noon = `{"title": "Noon", "artist": "The Wrens", "sound_code": "12"}`
-const all_filled = "Filled 3 of 3 slots.\n"
-
-test "a song with a bad record is skipped, at the same cost in requests as a missing one" {
-  (record, why) = each(
-    (`{"title": 1999, "artist": "Prince", "sound_code": "FF"}`, "its title isn't text"),
-    (`{"title": "Noon", "artist": "The Wrens", "sound_code": 12}`, "its sound code isn't text"),
-    (`{"title": "Noon", "artist": ["A", "B"], "sound_code": "FF"}`, "its artist isn't text"),
-    (`{"sound_code": 12, "artist": true, "title": null}`, "its artist isn't text"),
-    (
-      `{"title": null, "artist": null, "sound_code": null}`,
-      "its title, artist and sound code are all null",
-    ),
-  )
-  with_station(() => {
-    list_songs("gold", ["a", "x", "b"])
-    Peers.script("x", [record])
-    expect run_command(command)
-      == CommandResult { stdout: all_filled, stderr: "logfill: skipped song \"x\": {why}\n" }
-    expect saved_ids() == ["a", "b", "a"] and Peers.requests.size == 6
-  })
-}
-
-test "a song is played if its code is digits in quotes, or its title is null or left out" {
-  record = each(noon, noon.replace(`"Noon"`, "null"), noon.replace(`"title": "Noon", `, ""))
-  with_station(() => {
-    list_songs("gold", ["a", "x", "b"])
-    Peers.script("x", [record])
-    expect run_command(command) == CommandResult { stdout: all_filled }
-    expect saved_ids() == ["a", "x", "b"]
-  })
 }
 
 test "a server that only sends bad records doesn't replace the old log" {
@@ -366,99 +258,6 @@ test "a reply that's no record, or no list of ids, stops the run" {
   })
 }
 
-type Field = usual | left_out | null | other(json.Sample)
-type GoldCode = fast | slow
-
-data Record { artist: Artist, code: GoldCode, fields: [Field; 3] }
-  where not fields.all(field => field is :left_out)
-
-type Records = List<Record> where it.size <= 6
-
-fn Record.body(self) -> Text {
-  usual = ["Noon", @artist.name, if @code is :fast { "FF" } else { "SM" }]
-  var record = json.object()
-  for at, name in ["title", "artist", "sound_code"] {
-    record = match @fields[at] {
-      :usual => record.text(name, usual[at])
-      :left_out => record
-      :null => record.put(name, json.Tree.null)
-      :other(value) => record.put(name, value.tree())
-    }
-  }
-
-  record.finish()
-}
-
-// Returns what's wrong with a bad record.
-fn Record.flaw(self) -> Text? {
-  sent = json.parse(@body())
-  values = ["title", "artist", "sound_code"].map(name => sent.at(name).value())
-  for at, name in ["title", "artist", "sound code"] {
-    if values[at] is not :text(_) | :null | :missing { return "its {name} isn't text" }
-  }
-
-  if not values.all(value => value is :null) { return none }
-  "its title, artist and sound code are all null"
-}
-
-test "whatever the records hold, the run is the one without the bad ones, and names those" (
-  records: Records,
-) {
-  with_station(() => {
-    ids = List.filled_by(records.size, at => "s{at}")
-    var lines = List<Text>(), others = List<Text>()
-    for at, record in records {
-      Peers.script(ids[at], [record.body()])
-      match record.flaw() {
-        some(why) => lines.push("logfill: skipped song \"{ids[at]}\": {why}")
-        none => others.push(ids[at])
-      }
-    }
-
-    // Song a shows that the server is up, and is last so that the others get their turns first.
-    list_songs("gold", others + ["a"])
-    expected = run_command(command)
-    expected_log = read_file("log.csv")
-    expect expected.exit_code <= 1
-
-    write_file("log.csv", old_log)
-    list_songs("gold", ids + ["a"])
-    result = run_command(command)
-    expect result.exit_code == expected.exit_code and result.stdout == expected.stdout
-    expect read_file("log.csv") == expected_log
-
-    // A bad record is only named if its turn came.
-    named = result.stderr.lines().filter(line => lines.has(line)).map(line => copy line)
-    expect named == lines.filter(line => Peers.asked_for.has(line.split('"').list()[1]))
-    expect result.stderr.lines().filter(line => not lines.has(line)) == expected.stderr.lines()
-  })
-}
-
-// ## Ids that can't go in a request
-
-fn unusable_id_line(id: Str) -> Text {
-  "logfill: skipped song \"{id}\": its id can't go in a request to the library server\n"
-}
-
-test "an id that can't go in a request is skipped, and never asked for" {
-  with_station(() => {
-    list_songs("gold", ["", "a", "..", "b"])
-    expect run_command(command)
-      == CommandResult { stdout: all_filled, stderr: unusable_id_line("") + unusable_id_line("..") }
-    expect saved_ids() == ["a", "b", "a"] and Peers.requests.size == 3
-  })
-}
-
-test "an id that can't go in a request is no sign of an outage" {
-  with_station(station_of([gold, song("t"), gold]), () => {
-    list_songs("gold", [""])
-    result = run_command(command)
-    expect result.exit_code == 1 and result.stderr == unusable_id_line("")
-    expect saved_rows().count(row => row.ends_with(",the category has no usable song")) == 2
-    expect Peers.requests.size == 2
-  })
-}
-
 test "an id that can't go in a request is no sign that the server is up" {
   with_station(() => {
     list_songs("gold", ["", "x"])
@@ -471,29 +270,6 @@ test "an id that can't go in a request is no sign that the server is up" {
       "{no_song} (skipped song \"\": its id can't go in a request to the library server)"
     )
   })
-}
-
-// ## Going on from last week's log
-
-const next_week = "station.json --week 2027-01-11 --after last.csv --out log.csv"
-const log_heading = "date,day,time,category,song_id,title,artist,sound_code,tempo,voice,why_empty"
-
-// These return a row from its category to its sound code.
-fn played(id: Str) -> Text { "gold,{id},,{birds[id].0},{birds[id].1}" }
-
-fn by_hand(artist: Str, code: Str) -> Text { "gold,,,{artist},{code}" }
-
-// Saves these rows as Sunday's, and returns the file's text.
-fn write_last_week(rows: [Text]) -> Text {
-  var text = "\u{feff}{log_heading}\r\n"
-  for at, row in rows { text.add("2027-01-10,sun,23:{at.zero_pad(2)},{row},,,\r\n") }
-  write_file("last.csv", text)
-  text
-}
-
-fn expect_next_week(ids: Str) {
-  expect run_command(next_week) == CommandResult { stdout: all_filled }
-  expect saved_ids().join(" ") == ids
 }
 
 test "three weeks in a row work through a category" {
@@ -632,8 +408,6 @@ test "a mistake in last week's log is refused after the station file's, and befo
   })
 }
 
-// ## Slots that name their songs
-
 test "a slot gets the song that it names, which is in no category" {
   with_station(station_of([gold, song("t"), gold]), () => {
     expect run_command(command) == CommandResult { stdout: all_filled }
@@ -672,28 +446,6 @@ test "a song that was named last week counts as played, and isn't the bookmark" 
   with_station(() => {
     _ = write_last_week([played("c"), played("a").replace("gold", "song a")])
     expect_next_week("d e b")
-  })
-}
-
-test "a named song that's skipped leaves its slot empty" {
-  (id, record, why) = each(
-    ("gone", none, "the library server has no such song"),
-    ("t", some(noon.replace("12", "ZZ")), `the station hasn't defined its sound code, "ZZ"`),
-    ("t", some(copy `{"title": "Noon", "artist": "The Swifts"}`), "it has no sound code"),
-    ("t", some(copy `{"title": "Noon", "sound_code": "SM"}`), "it has no artist"),
-    ("t", some(copy `{"title": 1999}`), "its title isn't text"),
-    ("..", none, "its id can't go in a request to the library server"),
-  )
-  with_station(station_of([gold, song(id), gold]), () => {
-    if record is some(body) { Peers.script(id, [body]) }
-    expect run_command(command) == CommandResult {
-      exit_code: 1,
-      stdout: "mon 2027-01-11 00:20 song {id}: the song can't be used\nFilled 2 of 3 slots.\n",
-      stderr: "logfill: skipped song \"{id}\": {why}\n",
-    }
-
-    expect saved_ids() == ["a", "", "b"]
-    expect saved_rows()[1] == "2027-01-11,mon,00:20,song {id},,,,,,,the song can't be used"
   })
 }
 
@@ -758,29 +510,6 @@ test "a slot needs either a category or a song, whose id is text that isn't blan
   })
 }
 
-// ## Songs that are refused, or aren't UTF-8
-
-const refused = FakeResponse { status: 403 }
-const dusk_record = `{"title": "Dusk", "artist": "The Larks", "sound_code": "SM"}`
-
-// Its title is "Café" in Latin-1.
-fn latin_1() -> FakeResponse {
-  FakeResponse { binary_body: dusk_record.bytes.replace("Dusk", ['C', 'a', 'f', 0xe9]) }
-}
-
-test "a song that isn't UTF-8 or gets a 403 is skipped, as a missing one is" {
-  (reply, why) = each(
-    (latin_1(), "its record isn't UTF-8"),
-    (refused, "the library server refused it with a 403"),
-  )
-  with_station(() => {
-    Peers.script_replies("b", [reply])
-    expect run_command(command)
-      == CommandResult { stdout: all_filled, stderr: "logfill: skipped song \"b\": {why}\n" }
-    expect saved_ids() == ["a", "c", "d"] and Peers.requests.size == 7
-  })
-}
-
 test "such a song that's sent when it's asked for again was an outage" {
   with_station(() => {
     Peers.script_replies("b", [each(refused, latin_1()), FakeResponse { body: dusk_record }])
@@ -814,67 +543,6 @@ test "any other failure for a song, or either of those for a list, stops the run
     expect_failure(run_command(command), exit_code: 3, saying: message)
   })
 }
-
-// No byte from 0x80 up is UTF-8 by itself.
-type HighByte = u8 where it >= 0x80
-
-type Mishap =
-  | refusal(body: List<u8>)
-  | stray_byte(at: u8, byte: HighByte)  // anywhere in a good record
-  | noise(before: List<u8>, after: List<u8>)
-
-fn Mishap.reply(self) -> FakeResponse {
-  match self {
-    :refusal(body) => FakeResponse { status: 403, binary_body: body }
-    :stray_byte(at, byte) => {
-      var body = copy dusk_record.bytes
-      body.insert(at % (body.size + 1), byte)
-      FakeResponse { binary_body: body }
-    }
-    :noise(before, after) => FakeResponse { binary_body: before + [0xff] + after }
-  }
-}
-
-test "whichever songs are refused or garbled, and however, the run goes as if they were missing" (
-  mishaps: [Mishap?; 5],
-) {
-  with_station(() => {
-    ids = birds.keys()
-    for at, mishap in mishaps {
-      if mishap is not none {
-        Peers.script_replies(ids[at], [FakeResponse { status: 404 }])
-      }
-    }
-
-    expected = run_command(command)
-    (expected_log, expected_requests) = (read_file("log.csv"), Peers.requests.size)
-    expect (expected.exit_code == 3) == mishaps.all(mishap => mishap is not none)
-
-    var lines = copy expected.stderr
-    for at, mishap in mishaps {
-      drawn = mishap else continue
-      Peers.script_replies(ids[at], [drawn.reply()])
-      why = if drawn is :refusal(_) {
-        "the library server refused it with a 403"
-      } else {
-        "its record isn't UTF-8"
-      }
-
-      song = "song \"{ids[at]}\""
-      lines = lines.replace("{song}: the library server has no such song", "{song}: {why}")
-    }
-
-    write_file("log.csv", old_log)
-    result = run_command(command)
-    expect result.exit_code == expected.exit_code and result.stdout == expected.stdout
-    expect read_file("log.csv") == expected_log and Peers.requests.size == 2 * expected_requests
-    if result.exit_code != 3 { expect result.stderr == lines }
-  })
-}
-
-// ## A week with no usable song
-
-const no_song = "no slot has a usable song"
 
 test "if no record has a code that the station defined, the old log stays" {
   (field, why) = each(
@@ -930,8 +598,6 @@ test "a week with no slots is saved" {
     expect saved_rows() == []
   })
 }
-
-// ## One artist, written in two ways
 
 test "names that differ in their quotes or their i's are kept apart, but other accents aren't" {
   (first, second, ids) = each(
