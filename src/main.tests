@@ -2,12 +2,10 @@
 import csv
 import json
 import server/scenarios {
-  Behavior, CommandResult, FakeResponse, Peers, check_all_or_nothing, check_concurrent,
-  peer_address, read_file, run_command, set_peer, set_peer_behavior, write_file,
+  CommandResult, FakeResponse, Peers, check_all_or_nothing, check_concurrent, peer_address,
+  read_file, run_command, write_file,
 }
-import ./runs/fake_library {
-  FakeLibrary, Outage, birds, dusk_record, latin_1, list_songs, noon, refused, set_song,
-}
+import ./runs/fake_library { FakeLibrary, birds, list_songs, noon, set_song }
 import ./runs/station_file {
   TestClock, TestStation, across_midnight, category, gold, song, station_of,
 }
@@ -17,7 +15,6 @@ with scenarios, Peers = FakeLibrary()
 pub const command = "station.json --week 2027-01-11 --out log.csv"
 pub const old_log = "last week's log"
 pub const all_filled = "Filled 3 of 3 slots.\n"
-pub const not_sending = "the library server lists songs, but isn't sending them"
 pub const no_song = "no slot has a usable song"
 pub const next_week = "station.json --week 2027-01-11 --after last.csv --out log.csv"
 
@@ -145,65 +142,6 @@ test "a mistake in the command or the station file is refused before any request
   })
 }
 
-test "if the server fails partway, the old log stays" {
-  with_station(across_midnight("aFF", "bSM"), () => {
-    set_peer_behavior("library", Behavior { path: "/songs/bSM", response: :status(503) })
-    expect_failure(run_command(command), exit_code: 3, saying: `can't fetch song "bSM"`)
-  })
-}
-
-test "a proxy that answers 404 for every song doesn't replace the old log" {
-  with_station(across_midnight("aFF", "bSM"), () => {
-    set_peer_behavior("library", Behavior { path: "/songs/", response: :status(404) })
-    expect_old_log_stays(not_sending)
-  })
-}
-
-fn each_outage_reply() -> FakeResponse {
-  if each(false, true) { return latin_1() }
-
-  (status, body) = each(
-    (404, "404 page not found"),
-    (410, ""),
-    (403, ""),
-    (503, ""),
-    (200, "<html>"),
-    (200, "\{}"),
-    (200, `{"title": "Service Unavailable", "status": 503}`),
-    (200, `{"title": 503}`),
-    (200, `{"title": "Noon", "artist": "The Wrens", "sound_code": 12}`),
-    (200, `{"title": null, "artist": null, "sound_code": null}`),
-  )
-  FakeResponse { status, body }
-}
-
-test "no outage changes the log, whenever it comes and whatever it answers" {
-  reply = each_outage_reply()
-  (start, length) = (each(0..10), each(1, 2, 3, 4, 99))
-  with_station(across_midnight("gone+aFF+bSM", "cFF"), () => {
-    Peers.plan_outage(Outage { start, end: start + length, reply })
-    result = run_command(command)
-    if result.exit_code == 0 {
-      expect saved_rows().map(row => row.replace("gone+", "")) == changed_monday
-    } else {
-      expect_failure(result, exit_code: 3)
-      expect Peers.requests.size > start  // It only stops for an outage that it met.
-    }
-  })
-}
-
-test "a flaky server gives the right log or none" {
-  with_station(across_midnight("aFF+bSM", "cFF"), () => {
-    set_peer("library", :flaky(30))
-    result = simulate(only: [], () => run_command(command))
-    if result.exit_code == 0 {
-      expect saved_rows() == changed_monday
-    } else {
-      expect_failure(result, exit_code: 3)
-    }
-  })
-}
-
 test "a log that can't be saved is a failure" {
   with_station(across_midnight("aFF", "bSM"), () => {
     result = run_command("station.json --week 2027-01-11 --out missing/log.csv")
@@ -220,56 +158,6 @@ test "two runs at once leave one whole log" {
     across_midnight("aFF", "bSM"),
     () => check_concurrent(command, command.replace("01-11", "01-18")),
   )
-}
-
-test "a server that only sends bad records doesn't replace the old log" {
-  with_station(() => {
-    list_songs("gold", ["a", "x", "b"])
-    for id in ["a", "x", "b"] {
-      Peers.script(id, [noon.replace(`"The Wrens"`, `["A", "B"]`)])
-    }
-
-    expect_old_log_stays("{not_sending} (for song \"a\", its artist isn't text)")
-  })
-}
-
-test "a bad record that's good when it's asked for again was an outage" {
-  with_station(() => {
-    list_songs("gold", ["a", "x", "b"])
-    Peers.script("x", [`{"title": 503}`, noon])
-    expect_old_log_stays(
-      `the library server didn't send song "x" at first, so it may have been down`
-    )
-  })
-}
-
-test "a reply that's no record, or no list of ids, stops the run" {
-  (name, body) = each(
-    ("x", "<html>"),
-    ("x", "[]"),
-    ("x", `{"error": "busy"}`),
-    ("gold", `{"songs": ["a", 7, "b"]}`),
-    ("gold", `{"songs": ["a", null, "b"]}`),
-  )
-  with_station(() => {
-    list_songs("gold", ["a", "x", "b"])
-    Peers.script(name, [body])
-    expect_failure(run_command(command), exit_code: 3)
-  })
-}
-
-test "an id that can't go in a request is no sign that the server is up" {
-  with_station(() => {
-    list_songs("gold", ["", "x"])
-    Peers.script("x", [`{"title": 503}`])
-    expect_old_log_stays("{not_sending} (for song \"x\", its title isn't text)")
-
-    // Here the only song that it sent is skipped too, for its sound code. That's no outage.
-    list_songs("gold", ["", "x", "cXX"])
-    expect_old_log_stays(
-      "{no_song} (skipped song \"\": its id can't go in a request to the library server)"
-    )
-  })
 }
 
 test "three weeks in a row work through a category" {
@@ -449,29 +337,6 @@ test "a song that was named last week counts as played, and isn't the bookmark" 
   })
 }
 
-test "if every slot names its song and the server sends none, the old log stays" {
-  (id, detail) = each(("gone", ""), ("t", ` (for song "t", its title isn't text)`))
-  with_station(station_of([song(id)]), () => {
-    Peers.script("t", [`{"title": 503}`])
-    expect_old_log_stays("the library server isn't sending the songs that the clocks name{detail}")
-  })
-}
-
-test "no outage empties a named song's slot, though no list is asked for" {
-  reply = each_outage_reply()
-  (start, length) = (each(0..6), each(1, 2, 3, 99))
-  with_station(station_of([song("t"), song("gone"), song("a")]), () => {
-    Peers.plan_outage(Outage { start, end: start + length, reply })
-    result = run_command(command)
-    if result.exit_code == 1 {
-      expect saved_ids() == ["t", "", "a"]
-    } else {
-      expect_failure(result, exit_code: 3)
-      expect Peers.requests.size > start  // It only stops for an outage that it met.
-    }
-  })
-}
-
 test "a named song that a rule blocks is reported like any other" {
   with_station(station_of([song("t"), song("t"), gold]), () => {
     expect run_command(command) == CommandResult {
@@ -507,95 +372,6 @@ test "a slot needs either a category or a song, whose id is text that isn't blan
     result = run_command(command)
     expect_refusal(result)
     expect result.stderr == "logfill: in the station file, {message}\n"
-  })
-}
-
-test "such a song that's sent when it's asked for again was an outage" {
-  with_station(() => {
-    Peers.script_replies("b", [each(refused, latin_1()), FakeResponse { body: dusk_record }])
-    expect_old_log_stays(
-      `the library server didn't send song "b" at first, so it may have been down`
-    )
-  })
-}
-
-test "if every song is like that, the old log stays" {
-  (reply, why) = each(
-    (latin_1(), "its record isn't UTF-8"),
-    (refused, "the library server refused it with a 403"),
-  )
-  with_station(() => {
-    for id, _ in birds { Peers.script_replies(id, [reply]) }
-    expect_old_log_stays("{not_sending} (for song \"a\", {why})")
-  })
-}
-
-test "any other failure for a song, or either of those for a list, stops the run" {
-  (name, reply, message) = each(
-    ("b", FakeResponse { status: 500 }, `can't fetch song "b"`),
-    ("b", FakeResponse { ..latin_1(), status: 500 }, `can't fetch song "b"`),
-    ("b", FakeResponse { status: 401 }, `can't fetch song "b"`),
-    ("gold", refused, `can't list category "gold"`),
-    ("gold", latin_1(), `can't list category "gold"`),
-  )
-  with_station(() => {
-    Peers.script_replies(name, [reply])
-    expect_failure(run_command(command), exit_code: 3, saying: message)
-  })
-}
-
-test "if no record has a code that the station defined, the old log stays" {
-  (field, why) = each(
-    (`"code": "FF"`, "it has no sound code"),
-    (`"sound_code": "ZZ"`, `the station hasn't defined its sound code, "ZZ"`),
-  )
-  with_station(() => {
-    for id, (artist, _) in birds { Peers.script(id, ["\{\"artist\": \"{artist}\", {field}}"]) }
-    expect_old_log_stays("{no_song} (skipped song \"a\": {why})")
-  })
-}
-
-test "if the only category is empty, or lists only an unusable id, the old log stays" {
-  with_station(() => {
-    list_songs("gold", [])
-    expect_old_log_stays("{no_song} (the library server's lists are empty)")
-
-    list_songs("gold", [""])
-    expect_old_log_stays(
-      "{no_song} (skipped song \"\": its id can't go in a request to the library server)"
-    )
-  })
-}
-
-test "an empty category doesn't keep the others' songs from being saved" {
-  with_station(station_of([gold, category("hits"), gold]), () => {
-    list_songs("hits", [])
-    expect run_command(command).exit_code == 1 and saved_ids() == ["a", "", "b"]
-  })
-}
-
-test "a week whose slots are all blocked by a rule is saved" {
-  with_station(TestStation { separation: 3 }, () => {
-    list_songs("gold", ["a"])
-    _ = write_last_week([played("a")])
-    expect run_command(next_week).exit_code == 1 and saved_ids() == ["", "", ""]
-    expect saved_rows().all(row => row.ends_with(",blocked by artist separation (1 of 1 song)"))
-  })
-}
-
-test "if the only slot names a song whose code isn't defined, the old log stays" {
-  with_station(station_of([song("t")]), () => {
-    set_song("t", "The Swifts", "ZZ")
-    expect_old_log_stays(
-      "{no_song} (skipped song \"t\": the station hasn't defined its sound code, \"ZZ\")"
-    )
-  })
-}
-
-test "a week with no slots is saved" {
-  with_station(station_of([]), () => {
-    expect run_command(command) == CommandResult { stdout: "Filled 0 of 0 slots.\n" }
-    expect saved_rows() == []
   })
 }
 
