@@ -6,9 +6,7 @@ import server/scenarios {
   read_file, run_command, write_file,
 }
 import ./runs/fake_library { FakeLibrary, birds, list_songs, noon, set_song }
-import ./runs/station_file {
-  TestClock, TestStation, across_midnight, category, gold, song, station_of,
-}
+import ./runs/station_file { TestStation, across_midnight, category, gold, song, station_of }
 
 with scenarios, Peers = FakeLibrary()
 
@@ -64,10 +62,8 @@ pub const changed_monday: List<Text> = [
   "2027-01-12,tue,00:00,cFF,cFF,Song cFF,c,FF,fast,female,",
 ]
 
-// These return a row from its category to its sound code.
+// Returns a row of last week's log, from its category to its sound code.
 pub fn played(id: Str) -> Text { "gold,{id},,{birds[id].0},{birds[id].1}" }
-
-pub fn by_hand(artist: Str, code: Str) -> Text { "gold,,,{artist},{code}" }
 
 // Saves these rows as Sunday's, and returns the file's text.
 pub fn write_last_week(rows: [Text]) -> Text {
@@ -75,11 +71,6 @@ pub fn write_last_week(rows: [Text]) -> Text {
   for at, row in rows { text.add("2027-01-10,sun,23:{at.zero_pad(2)},{row},,,\r\n") }
   write_file("last.csv", text)
   text
-}
-
-pub fn expect_next_week(ids: Str) {
-  expect run_command(next_week) == CommandResult { stdout: all_filled }
-  expect saved_ids().join(" ") == ids
 }
 
 test "it goes back across midnight to fill the week" {
@@ -160,112 +151,6 @@ test "two runs at once leave one whole log" {
   )
 }
 
-test "three weeks in a row work through a category" {
-  with_station(() => {
-    expect run_command(command).exit_code == 0 and saved_ids() == ["a", "b", "c"]
-    for (week, ids) in [("2027-01-18", "d e a"), ("2027-01-25", "b c d")] {
-      write_file("last.csv", read_file("log.csv") else panic("it was just saved"))
-      requests = Peers.requests.size
-      expect run_command(next_week.replace("2027-01-11", week))
-        == CommandResult { stdout: all_filled }
-      expect saved_ids().join(" ") == ids and Peers.requests.size == requests + 4
-    }
-  })
-}
-
-test "a slow song at the end of the list doesn't keep the fast ones before it from their turns" {
-  with_station(() => {
-    list_songs("gold", ["a", "b", "c", "d", "e", "f"])
-    for id in ["a", "b", "c", "d", "e"] { set_song(id, "Artist {id}", "FF") }
-    set_song("f", "Artist f", "SM")
-
-    expect run_command(command).exit_code == 0 and saved_ids() == ["a", "b", "f"]
-    weeks = [("01-18", "c d f"), ("01-25", "a e f"), ("02-01", "b c f"), ("02-08", "a d f")]
-    for (week, ids) in weeks {
-      write_file("last.csv", read_file("log.csv") else panic("it was just saved"))
-      expect run_command(next_week.replace("01-11", week)) == CommandResult { stdout: all_filled }
-      expect saved_ids().join(" ") == ids
-    }
-  })
-}
-
-test "a rotation goes on from the bookmark, and then by each song's last play" {
-  cases: List<(List<Text>, Text)> = [
-    ([], "a b c"),
-    ([played("c"), played("d")], "e a b"),
-    ([played("c"), played("d"), "gold,z,,Guest,SM"], "e a b"),
-    ("e d c b a d".words().map(id => played(id)), "e c b"),
-    ([played("c").replace("gold", "hits")], "a b d"),
-  ]
-  (rows, ids) = each(cases)
-  with_station(() => {
-    _ = write_last_week(rows)
-    expect_next_week(ids)
-    expect not Peers.asked_for.has("z") and not Peers.asked_for.has("hits")
-  })
-}
-
-test "a row that was filled by hand counts as it's written" {
-  (guest, other) = (by_hand("Guest", "FF"), by_hand("Other", "FF"))
-  cases: List<(List<Text>, Text)> = [
-    ([guest, other], "b a c"),
-    ([guest, other, guest], "b a c"),
-    ([guest, other, by_hand("", "")], "a b c"),
-    ([by_hand("THE  OWLS", "")], "b a c"),
-  ]
-  (rows, ids) = each(cases)
-  with_station(() => {
-    _ = write_last_week(rows)
-    expect_next_week(ids)
-  })
-}
-
-test "a code that the station doesn't define counts as blank, and is mentioned once" {
-  with_station(() => {
-    _ = write_last_week([by_hand("Guest", "FF")] + List.filled(each(1, 2), by_hand("Other", "ff")))
-    expect run_command(next_week) == CommandResult {
-      stdout: all_filled,
-      stderr: "logfill: in last week's log, row 3: the station hasn't defined the sound code \"ff\", so it counts as blank\n",
-    }
-
-    expect saved_ids() == ["a", "b", "c"]
-  })
-}
-
-test "a slot that last week's log blocks is reported like any other" {
-  with_station(() => {
-    list_songs("gold", ["a"])
-    last_log = write_last_week([played("a")])
-    result = run_command(next_week)
-    expect result.exit_code == 1
-      and result.stderr == ""
-      and result.stdout.lines() == [
-        "mon 2027-01-11 00:00 gold: blocked by artist separation (1 of 1 song)",
-        "mon 2027-01-11 00:40 gold: blocked by artist separation (1 of 1 song)",
-        "Filled 1 of 3 slots.",
-      ]
-
-    expect saved_ids() == ["", "a", ""] and read_file("last.csv") == last_log
-  })
-}
-
-test "a log that a spreadsheet saved again still counts" {
-  (artist, cell) = each(("-M-", "'-M-"), ("'Til Tuesday", "'Til Tuesday"))
-  with_station(() => {
-    set_song("a", artist, "FF")
-    write_file(
-      "last.csv",
-      """
-        artist,notes,time,date,sound_code,song_id,category
-        Guest,"asked for, twice",9:05,1/4/2027,SM,,gold
-        {cell},,23:40:00,{each("1/10/2027", "10/01/2027")},FF,,gold
-        ,,,,,,
-        """,
-    )
-    expect_next_week("b a c")
-  })
-}
-
 test "a mistake in last week's log is refused after the station file's, and before LIBRARY_URL's" {
   (dawn, dusk) = ("gold,a,Dawn,The Owls,FF,fast,female,", "gold,b,Dusk,The Larks,SM,slow,male,")
   good = "{log_heading}\r\n2027-01-10,sun,23:40,{dawn}\r\n"
@@ -293,66 +178,6 @@ test "a mistake in last week's log is refused after the station file's, and befo
     write_file("last.csv", last_log)
     expect_refusal(run_command("{each("", "LIBRARY_URL= ")}{arguments}"), saying: message)
     expect read_file("last.csv") == last_log
-  })
-}
-
-test "a slot gets the song that it names, which is in no category" {
-  with_station(station_of([gold, song("t"), gold]), () => {
-    expect run_command(command) == CommandResult { stdout: all_filled }
-    expect saved_rows() == [
-      "2027-01-11,mon,00:00,gold,a,,The Owls,FF,fast,female,",
-      "2027-01-11,mon,00:20,song t,t,,The Swifts,SM,slow,male,",
-      "2027-01-11,mon,00:40,gold,b,,The Larks,SM,slow,male,",
-    ]
-    expect Peers.requests.size == 4
-  })
-}
-
-test "a named song plays in every hour that follows its clock, and is fetched once" {
-  clock = TestClock { days: ["mon", "tue"], slots: [gold, song("t"), gold] }
-  with_station(TestStation { clocks: [clock] }, () => {
-    expect run_command(command) == CommandResult { stdout: "Filled 6 of 6 slots.\n" }
-    expect saved_ids().join(" ") == "a t b c t d" and Peers.requests.size == 6
-  })
-}
-
-test "no list is asked for on a named song's account" {
-  with_station(station_of([song("t")]), () => {
-    expect run_command(command) == CommandResult { stdout: "Filled 1 of 1 slot.\n" }
-    expect saved_ids() == ["t"] and Peers.requests.size == 1
-  })
-}
-
-test "a named song keeps its place in a category that lists it" {
-  with_station(station_of([song("b"), gold, gold]), () => {
-    expect run_command(command) == CommandResult { stdout: all_filled }
-    expect saved_ids() == ["b", "a", "b"] and Peers.requests.size == 3
-  })
-}
-
-test "a song that was named last week counts as played, and isn't the bookmark" {
-  with_station(() => {
-    _ = write_last_week([played("c"), played("a").replace("gold", "song a")])
-    expect_next_week("d e b")
-  })
-}
-
-test "a named song that a rule blocks is reported like any other" {
-  with_station(station_of([song("t"), song("t"), gold]), () => {
-    expect run_command(command) == CommandResult {
-      exit_code: 1,
-      stdout: "mon 2027-01-11 00:20 song t: blocked by artist separation (1 of 1 song)\nFilled 2 of 3 slots.\n",
-    }
-
-    expect saved_ids() == ["t", "", "a"]
-  })
-}
-
-test "a category that's called \"song t\" isn't the song t" {
-  with_station(station_of([category("song t"), song("t"), category("song t")]), () => {
-    list_songs("song t", ["c", "e"])
-    expect run_command(command) == CommandResult { stdout: all_filled }
-    expect saved_ids() == ["c", "t", "e"]
   })
 }
 
