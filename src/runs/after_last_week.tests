@@ -3,6 +3,7 @@ import server/scenarios { CommandResult, Peers, read_file, run_command, write_fi
 import ../main { all_filled, command, next_week, played, saved_ids, with_station, write_last_week }
 import ../samples { Artist }
 import ./fake_library { FakeLibrary, list_songs, set_song }
+import ./station_file { TestStation, gold, station_of }
 
 with scenarios, Peers = FakeLibrary()
 
@@ -13,17 +14,24 @@ fn expect_next_week(ids: Str) {
   expect saved_ids().join(" ") == ids
 }
 
+// Fills the week that starts on this day of 2027, going on from the log that was just saved.
+fn expect_following_week(day: Str, ids: Str) {
+  write_file("last.csv", read_file("log.csv") else panic("it was just saved"))
+  count = ids.words().count()
+  expect run_command(next_week.replace("01-11", day))
+    == CommandResult { stdout: "Filled {count} of {count} slots.\n" }
+  expect saved_ids().join(" ") == ids
+}
+
 // ## The rotations
 
 test "three weeks in a row work through a category" {
   with_station(() => {
     expect run_command(command).exit_code == 0 and saved_ids() == ["a", "b", "c"]
-    for (week, ids) in [("2027-01-18", "d e a"), ("2027-01-25", "b c d")] {
-      write_file("last.csv", read_file("log.csv") else panic("it was just saved"))
+    for (day, ids) in [("01-18", "d e a"), ("01-25", "b c d")] {
       requests = Peers.requests.size
-      expect run_command(next_week.replace("2027-01-11", week))
-        == CommandResult { stdout: all_filled }
-      expect saved_ids().join(" ") == ids and Peers.requests.size == requests + 4
+      expect_following_week(day, ids)
+      expect Peers.requests.size == requests + 4
     }
   })
 }
@@ -36,10 +44,20 @@ test "a slow song at the end of the list doesn't keep the fast ones before it fr
 
     expect run_command(command).exit_code == 0 and saved_ids() == ["a", "b", "f"]
     weeks = [("01-18", "c d f"), ("01-25", "a e f"), ("02-01", "b c f"), ("02-08", "a d f")]
-    for (week, ids) in weeks {
-      write_file("last.csv", read_file("log.csv") else panic("it was just saved"))
-      expect run_command(next_week.replace("01-11", week)) == CommandResult { stdout: all_filled }
-      expect saved_ids().join(" ") == ids
+    for (day, ids) in weeks { expect_following_week(day, ids) }
+  })
+}
+
+// The owner has accepted this, and README.md warns of it.
+test "the bookmarks can pass a song over week after week, though every artist is different" {
+  with_station(TestStation { ..station_of([gold, gold]), tempo_run: 1 }, () => {
+    list_songs("gold", ["a", "b", "c", "d"])
+    set_song("b", "The Larks", "FF")  // Now only d is slow.
+
+    expect run_command(command) == CommandResult { stdout: "Filled 2 of 2 slots.\n" }
+    expect saved_ids() == ["a", "d"]
+    for (day, ids) in [("01-18", "b d"), ("01-25", "a d"), ("02-01", "b d")] {
+      expect_following_week(day, ids)
     }
   })
 }

@@ -3,7 +3,7 @@ import json
 import server/scenarios { Peers, read_file, run_command, write_file }
 import ../main { command, expect_refusal, log_heading, next_week, with_station }
 import ./fake_library { FakeLibrary }
-import ./station_file { across_midnight, category, gold, song, station_of }
+import ./station_file { TestClock, TestStation, across_midnight, category, gold, song, station_of }
 
 with scenarios, Peers = FakeLibrary()
 
@@ -21,6 +21,19 @@ test "a mistake in the command or the station file is refused before any request
     write_file("empty.json", "\{}")
     expect_refusal(run_command(arguments), saying: message)
   })
+}
+
+test "a misspelled tempo, a clock that gets no hour or a minute that's given twice is refused" {
+  misspelled: List<(Text, Text, Text)> = [("FF", "fast", "female"), ("SM", "Slow", "male")]
+  every_hour = TestClock { days: none, hours: none, minutes: [0, 30], slots: [gold, gold] }
+  saturday = TestClock { days: ["sat"], hours: [9], slots: [gold] }
+  same_minute = TestClock { days: none, hours: none, minutes: [0, 20, 20] }
+  (station, message) = each(
+    (TestStation { sound_codes: misspelled }, `sound code "SM"`),
+    (TestStation { clocks: [every_hour, saturday] }, `"clocks[1]" gets no hour`),
+    (TestStation { clocks: [same_minute] }, "no minute twice"),
+  )
+  with_station(station, () => expect_refusal(run_command(command), saying: message))
 }
 
 test "a slot needs either a category or a song, whose id is text that isn't blank" {
@@ -44,6 +57,7 @@ test "a slot needs either a category or a song, whose id is text that isn't blan
 
 test "a mistake in last week's log is refused after the station file's, and before LIBRARY_URL's" {
   (dawn, dusk) = ("gold,a,Dawn,The Owls,FF,fast,female,", "gold,b,Dusk,The Larks,SM,slow,male,")
+  six_columns = "date,time,category,song_id,artist,sound_code"
   good = "{log_heading}\r\n2027-01-10,sun,23:40,{dawn}\r\n"
   (arguments, last_log, message) = each(
     (
@@ -60,6 +74,17 @@ test "a mistake in last week's log is refused after the station file's, and befo
       copy next_week,
       "date,time,category,song_id,artist\r\n2027-01-10,23:40,gold,a,The Owls\r\n",
       "sound_code",
+    ),
+    (
+      copy next_week,
+      "{six_columns}\r\n2027-01-10,6:00,gold,a,The Owls,FF\r\n,,,,,\r\n"
+        + "2027-01-10,6:05 PM,gold,b,The Larks,SM\r\n",
+      `row 4: the time "6:05 PM"`,
+    ),
+    (
+      copy next_week,
+      "{six_columns},artist\r\n2027-01-10,23:40,gold,a,The Owls,FF,The Larks\r\n",
+      `more than one column "artist"`,
     ),
     (next_week.replace("log.csv", "./last.csv"), good, "--out is last week's log"),
     (next_week.replace("last.csv", "x.csv"), good, "no such file"),

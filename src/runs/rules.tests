@@ -1,10 +1,20 @@
-// The tempo run, voice run and artist separation rules, and going back to keep them.
+// How songs are chosen: by their turns, under the three rules, and by going back.
 import server/scenarios { CommandResult, Peers, run_command }
-import ../main { changed_monday, command, saved_ids, saved_rows, with_station }
+import ../main { all_filled, changed_monday, command, saved_ids, saved_rows, with_station }
 import ./fake_library { FakeLibrary, list_songs, set_song }
-import ./station_file { across_midnight }
+import ./station_file { across_midnight, category, gold, station_of }
 
 with scenarios, Peers = FakeLibrary()
+
+test "a song's play in one category takes no turn in another" {
+  with_station(station_of([gold, category("hits"), category("hits")]), () => {
+    list_songs("gold", ["a", "c"])
+    list_songs("hits", ["a", "b", "c"])
+    expect run_command(command) == CommandResult { stdout: all_filled }
+    expect saved_ids() == ["a", "b", "a"]
+    expect Peers.requests.size == 4 and Peers.asked_for.keys() == ["gold", "hits", "a", "b"]
+  })
+}
 
 test "each rule holds across midnight, and is named when it blocks a slot" {
   (tuesday, rule) = each(("bFM", "tempo run"), ("bSF", "voice run"), ("aSM", "artist separation"))
