@@ -21,25 +21,8 @@ pub type SkipReason =
   | no_sound_code
   | undefined_sound_code(Text)
 
-pub table Flaw | problem: Str {
-  title        | "its title isn't text"
-  artist       | "its artist isn't text"
-  sound_code   | "its sound code isn't text"
-  all_null     | "its title, artist and sound code are all null"
-}
-
-pub fn SkipReason.problem(self) -> Text {
-  match self {
-    :unusable_id => "its id can't go in a request to the library server"
-    :not_found => "the library server has no such song"
-    :refused => "the library server refused it with a 403"
-    :not_utf8 => "its record isn't UTF-8"
-    :bad_record(flaw) => flaw.problem
-    :no_artist => "it has no artist"
-    :no_sound_code => "it has no sound code"
-    :undefined_sound_code(code) => "the station hasn't defined its sound code, \"{code}\""
-  }
-}
+// The first field of a record that isn't text, or that all three are null.
+pub type Flaw = title | artist | sound_code | all_null
 
 pub type Library {
   api: web.Client,
@@ -55,7 +38,11 @@ pub type Library {
   claim @api.max_rate == @pacer.limit
   claim every method { identical(@api, old @api) }
 
-pub data LibraryFailure { message: Text }
+// The server's trouble that stops a run at once. A `problem` is in the HTTP client's words.
+pub type LibraryFailure =
+  | cannot_list(category: Text, problem: Text)
+  | cannot_fetch(id: Text, problem: Text)
+  | no_metadata(id: Text)
 
 data Listing is Json { songs: List<Text> }
 
@@ -118,7 +105,7 @@ pub fn Library.song_ids(edit self, category: Str) -> List<Text> {
   }
 
   listing = (@get("/songs?category={category}").parse_json<Listing>()) catch e {
-    fail LibraryFailure { message: "can't list category \"{category}\": {e.operator_message()}" }
+    fail LibraryFailure.cannot_list(category, e.operator_message())
   }
 
   Set.of(listing.songs).keys()
@@ -156,6 +143,11 @@ pub fn Library.song(edit self, id: Str) -> Frozen<Song>? {
   song
 }
 
+// Why the skips can't be believed.
+pub type Outage =
+  | sends_no_song(example: (Text, SkipReason)?)  // with a skipped song's id and reason
+  | sent_later(id: Text)
+
 // What a skipped song shows about the server.
 type Evidence = is_up | may_be_down | never_asked
 
@@ -171,12 +163,11 @@ fn SkipReason.evidence(self) -> Evidence {
 
 // Fails if a song may have been skipped because the server was down. It first sees that the server
 // is up, and then asks for each doubtful song again, so no single outage can pass both checks.
-// `has_listed` is false if no list was asked for, and only changes the message.
-pub fn Library.confirm_skips(edit self, has_listed: Bool) {
+pub fn Library.confirm_skips(edit self) {
   claim identical(@skipped, old @skipped)
 
-  // Each song that was missing, refused, bad or without an artist was asked for again, and still
-  // is.
+  // Each song that was missing, refused, not UTF-8, bad or without an artist was asked for again,
+  // with no better result.
   claim if succeeds {
     every id, reason in @skipped {
       if reason is :not_found | :refused | :not_utf8 | :bad_record(_) | :no_artist {
@@ -202,33 +193,22 @@ pub fn Library.confirm_skips(edit self, has_listed: Bool) {
   if not @skipped.any((_, reason) => reason.evidence() is :may_be_down) { return }
 
   is_up = @known_song() is some(known) and @is_sent(known)
-  if not is_up { fail LibraryFailure { message: @outage_message(has_listed) } }
+  if not is_up { fail Outage.sends_no_song(@example_reply()) }
 
   for id, reason in copy @skipped {
-    if reason.evidence() is :may_be_down and @is_sent(id) {
-      fail LibraryFailure {
-        message: "the library server didn't send song \"{id}\" at first, so it may have been down",
-      }
-    }
+    if reason.evidence() is :may_be_down and @is_sent(id) { fail Outage.sent_later(id) }
   }
 }
 
 // A server that has changed its replies won't recover by itself, so this gives an example of them.
-fn Library.outage_message(self, has_listed: Bool) -> Text {
-  message = if has_listed {
-    "the library server lists songs, but isn't sending them"
-  } else {
-    "the library server isn't sending the songs that the clocks name"
-  }
-
-  if @known_song() is not none { return message }
+// One that has sent a song in this run hasn't changed them.
+fn Library.example_reply(self) -> (Text, SkipReason)? {
+  if @known_song() is not none { return none }
   for id, reason in @skipped {
-    if reason is :refused | :not_utf8 | :bad_record(_) {
-      return "{message} (for song \"{id}\", {reason.problem()})"
-    }
+    if reason is :refused | :not_utf8 | :bad_record(_) { return (id, reason) }
   }
 
-  message
+  none
 }
 
 // Returns the id of a song that the server has sent with its artist.
@@ -301,17 +281,17 @@ fn Library.fetch_song(edit self, id: Str) -> Song {
   response = @get("/songs/{id}") catch e {
     if e.cause is :missing { fail SkipReason.not_found }
     if e.code == "403" { fail SkipReason.refused }
-    fail fetch_failure(id, e.operator_message())
+    fail LibraryFailure.cannot_fetch(id, e.operator_message())
   }
 
   if response.body.utf8() is none { fail SkipReason.not_utf8 }
   metadata = response.parse_json<Metadata>() catch e {
-    fail fetch_failure(id, e.operator_message())
+    fail LibraryFailure.cannot_fetch(id, e.operator_message())
   }
 
   // Some servers report their trouble with a 200 and an object such as {"error": "…"}.
   if metadata is Metadata { title: none, artist: none, sound_code: none } {
-    fail fetch_failure(id, "the reply has no metadata")
+    fail LibraryFailure.no_metadata(id)
   }
 
   if is_null(metadata.title) and is_null(metadata.artist) and is_null(metadata.sound_code) {
@@ -329,10 +309,6 @@ fn Library.fetch_song(edit self, id: Str) -> Song {
   code = given_code else fail SkipReason.no_sound_code
   Song(id, title, artist, sound_code: code, @codebook)
     else fail SkipReason.undefined_sound_code(code)
-}
-
-fn fetch_failure(id: Str, problem: Str) -> LibraryFailure {
-  LibraryFailure { message: "can't fetch song \"{id}\": {problem}" }
 }
 
 // The client won't send a path that a server might decode into another, as with the id "..", "%2e"

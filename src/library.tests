@@ -2,6 +2,7 @@
 import client
 import fake_net
 import test_peers { with_peers }
+import ./report
 import ./sound_codes { Sound }
 
 with fake_net, Http = client.new_pool(quiet: true)
@@ -60,7 +61,7 @@ fn exchange(
     },
     () => {
       var library = Library(site, rate_limit.WindowLimit { n: 3, per: 1s }, codebook, cache_size: 2)
-      ask(edit library) catch e { e.message }
+      ask(edit library) catch e { report.library_failure(e) }
     },
   )
   expect outcome.unfinished_steps.is_empty()
@@ -187,11 +188,11 @@ test "a song that can't be used is skipped, and only asked for once" {
   expect looked_up.answer == "- Dawn - a: {reason}" and looked_up.requests.size == 2
 }
 
-// Looks up a and b, and then confirms the skips.
+// Looks up a and b, and then confirms the skips. The answer is "confirmed", or the outage.
 fn confirm(replies: [Reply]) -> Exchange {
   exchange(replies, library => {
     for id in ["a", "b"] { _ = library.song(id) }
-    library.confirm_skips(has_listed: true)
+    library.confirm_skips() catch Outage(found) { return "{found}" }
     "confirmed"
   })
 }
@@ -215,16 +216,16 @@ test "a song that's skipped for its sound code isn't asked for again" {
   expect confirmed.answer == "confirmed" and confirmed.requests.size == 2
 }
 
+fn expect_outage(replies: [Reply], expected: Outage) {
+  expect confirm(replies).answer == "{expected}"
+}
+
 test "a skip isn't believed if the server sends no song, or then sends that one" {
-  not_sending = "the library server lists songs, but isn't sending them"
-  expect confirm([Reply {}, each_doubtful()]).answer == not_sending
-  expect confirm([missing, each(missing, no_artist)]).answer == not_sending
-  expect confirm([missing, bad]).answer
-    == not_sending + ` (for song "b", its sound code isn't text)`
-  expect confirm([bad, each_doubtful()]).answer
-    == not_sending + ` (for song "a", its sound code isn't text)`
-  expect confirm([each_doubtful(), each(Reply {}, uncoded)]).answer
-    == `the library server didn't send song "a" at first, so it may have been down`
+  expect_outage([Reply {}, each_doubtful()], :sends_no_song(none))
+  expect_outage([missing, each(missing, no_artist)], :sends_no_song(none))
+  expect_outage([missing, bad], :sends_no_song(("b", :bad_record(:sound_code))))
+  expect_outage([bad, each_doubtful()], :sends_no_song(("a", :bad_record(:sound_code))))
+  expect_outage([each_doubtful(), each(Reply {}, uncoded)], :sent_later("a"))
 }
 
 test "a busy server is asked again" {

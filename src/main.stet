@@ -10,7 +10,7 @@ import ./clocks { Category, Slot, WeekStart }
 import ./filled { Filled }
 import ./filler { Job }
 import ./last_week { LastWeek }
-import ./library { Library, LibraryFailure }
+import ./library { Library, LibraryFailure, Outage }
 import ./log_reader
 import ./pacer { Pacer }
 import ./report
@@ -128,7 +128,6 @@ fn fill_week(
   }
 
   claim if succeeds { keeps_named_songs(slots, result) }
-  claim if succeeds { slots.is_empty() or result.has_found_a_song() }
 
   // A list is only asked for if a slot has that category.
   claim before Library.song_ids(_, asked) {
@@ -141,7 +140,7 @@ fn fill_week(
 
   // Each song that was skipped has been checked for an outage.
   claim if succeeds {
-    any Library.confirm_skips(checked, _) returned _ { identical(checked.skipped, songs.skipped) }
+    any Library.confirm_skips(checked) returned _ { identical(checked.skipped, songs.skipped) }
   }
 
   var song_ids = Map<Category, List<Text>>()
@@ -166,11 +165,7 @@ fn fill_week(
   }
 
   filled = filler.fill(job, edit songs)
-  songs.confirm_skips(has_listed: not job.song_ids.is_empty())
-  if filled.lacks_usable_songs() {
-    fail LibraryFailure { message: report.no_usable_song(songs.skipped) }
-  }
-
+  songs.confirm_skips()
   filled
 }
 
@@ -238,7 +233,14 @@ fn run(options: Options) -> Bool {
   slots = clocks.week_slots(setup.clocks, options.week)
   var songs = Library(library_site(), setup.request_limit, setup.codebook)
   filled = fill_week(setup, last_week, slots, edit songs) catch e {
-    fail Failure.library_failed(e.message)
+    fail Failure.library_failed(match e {
+      LibraryFailure(failure) => report.library_failure(failure)
+      Outage(found) => report.server_outage(found, slots)
+    })
+  }
+
+  if filled.lacks_usable_songs() {
+    fail Failure.library_failed(report.no_usable_song(songs.skipped))
   }
 
   for id, reason in songs.skipped { Log.line(line_for(report.skipped_song(id, reason))) }

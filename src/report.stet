@@ -1,10 +1,10 @@
-// What the staff read: the log as CSV, and the lines about empty slots, skipped songs and
-// undefined codes.
+// What the staff read: the log as CSV, its summary, the lines about skipped songs and undefined
+// codes, and why the library server gave no log.
 import csv
 import printf
 import ./clocks { Slot, Source }
 import ./filled { Filled, Gap }
-import ./library { SkipReason }
+import ./library { LibraryFailure, Outage, SkipReason }
 
 const slot_columns: List<Text> = ["date", "day", "time", "category"]
 const song_columns: List<Text> = ["song_id", "title", "artist", "sound_code", "tempo", "voice"]
@@ -85,8 +85,59 @@ fn reason_for(gap: Gap, source: Source) -> Text {
   "blocked by {rules.join(" and ")}"
 }
 
+// ## Warnings
+
+pub fn undefined_code(code: Str, row: Int) -> Text {
+  "in last week's log, row {row}: the station hasn't defined the sound code \"{code}\", so it counts as blank"
+}
+
 pub fn skipped_song(id: Str, reason: SkipReason) -> Text {
-  "skipped song \"{id}\": {reason.problem()}"
+  "skipped song \"{id}\": {why_skipped(reason)}"
+}
+
+fn why_skipped(reason: SkipReason) -> Text {
+  match reason {
+    :unusable_id => "its id can't go in a request to the library server"
+    :not_found => "the library server has no such song"
+    :refused => "the library server refused it with a 403"
+    :not_utf8 => "its record isn't UTF-8"
+    :bad_record(:title) => "its title isn't text"
+    :bad_record(:artist) => "its artist isn't text"
+    :bad_record(:sound_code) => "its sound code isn't text"
+    :bad_record(:all_null) => "its title, artist and sound code are all null"
+    :no_artist => "it has no artist"
+    :no_sound_code => "it has no sound code"
+    :undefined_sound_code(code) => "the station hasn't defined its sound code, \"{code}\""
+  }
+}
+
+// ## The messages for exit code 3
+
+pub fn library_failure(failure: LibraryFailure) -> Text {
+  match failure {
+    :cannot_list(category, problem) => "can't list category \"{category}\": {problem}"
+    :cannot_fetch(id, problem) => "can't fetch song \"{id}\": {problem}"
+    :no_metadata(id) => "can't fetch song \"{id}\": the reply has no metadata"
+  }
+}
+
+pub fn server_outage(outage: Outage, slots: [Slot]) -> Text {
+  match outage {
+    :sends_no_song(none) => not_sending(slots)
+    :sends_no_song(some((id, reason))) =>
+      "{not_sending(slots)} (for song \"{id}\", {why_skipped(reason)})"
+    :sent_later(id) =>
+      "the library server didn't send song \"{id}\" at first, so it may have been down"
+  }
+}
+
+// If every slot names its song, the server hasn't listed any.
+fn not_sending(slots: [Slot]) -> Text {
+  if slots.any(slot => slot.source is :category(_)) {
+    "the library server lists songs, but isn't sending them"
+  } else {
+    "the library server isn't sending the songs that the clocks name"
+  }
 }
 
 // If no song was skipped either, there were none to try.
@@ -97,10 +148,6 @@ pub fn no_usable_song(skipped: Map<Text, SkipReason>) -> Text {
   }
 
   "no slot has a usable song ({why})"
-}
-
-pub fn undefined_code(code: Str, row: Int) -> Text {
-  "in last week's log, row {row}: the station hasn't defined the sound code \"{code}\", so it counts as blank"
 }
 
 // ## The saved log, as the claims state it
