@@ -1,28 +1,17 @@
 // The station's library server, and what's remembered of its songs.
-import json { Json, RawJson }
+import json { Json }
 import lru
 import rate_limit
 import web { Http }
 import ./catalog { Catalog }
 import ./pacer { Pacer }
-import ./songs { Song, artist_key }
+import ./skip_reason { SkipReason }
+import ./song_record { Metadata, has_artist, has_fields, is_bad, is_record_of, is_true_of }
+import ./songs { Song }
 import ./sound_codes { Codebook }
 
 // A song that has been forgotten is fetched again, so this only bounds the memory that's used.
 const default_cache_size = 100_000
-
-pub type SkipReason =
-  | unusable_id
-  | not_found
-  | refused
-  | not_utf8
-  | bad_record(Flaw)
-  | no_artist
-  | no_sound_code
-  | undefined_sound_code(Text)
-
-// The first field of a record that isn't text, or that all three are null.
-pub type Flaw = title | artist | sound_code | all_null
 
 pub type Library {
   api: web.Client,
@@ -45,10 +34,6 @@ pub type LibraryFailure =
   | no_metadata(id: Text)
 
 data Listing is Json { songs: List<Text> }
-
-// Any JSON value fits these, so a bad field is told from a reply that can't be read. A field is
-// only none if it's left out.
-data Metadata is Json { title: RawJson?, artist: RawJson?, sound_code: RawJson? }
 
 pub fn Library.new(
   site: web.Site,
@@ -153,8 +138,8 @@ type Evidence = is_up | may_be_down | never_asked
 
 // A proxy whose server is down may answer 403 or 404, or with an object such as {"title": 503}.
 // Only a good record that names an artist is surely the library's own.
-fn SkipReason.evidence(self) -> Evidence {
-  match self {
+fn evidence(reason: SkipReason) -> Evidence {
+  match reason {
     :unusable_id => :never_asked
     :not_found | :refused | :not_utf8 | :bad_record(_) | :no_artist => :may_be_down
     :no_sound_code | :undefined_sound_code(_) => :is_up
@@ -190,13 +175,13 @@ pub fn Library.confirm_skips(edit self) {
     Library.is_sent.calls.size == 0 or Library.is_sent returned true
   }
 
-  if not @skipped.any((_, reason) => reason.evidence() is :may_be_down) { return }
+  if not @skipped.any((_, reason) => evidence(reason) is :may_be_down) { return }
 
   is_up = @known_song() is some(known) and @is_sent(known)
   if not is_up { fail Outage.sends_no_song(@example_reply()) }
 
   for id, reason in copy @skipped {
-    if reason.evidence() is :may_be_down and @is_sent(id) { fail Outage.sent_later(id) }
+    if evidence(reason) is :may_be_down and @is_sent(id) { fail Outage.sent_later(id) }
   }
 }
 
@@ -215,7 +200,7 @@ fn Library.example_reply(self) -> (Text, SkipReason)? {
 fn Library.known_song(self) -> Text? {
   if @seen.entries.first() is some(entry) { return entry.key }
   for id, reason in @skipped {
-    if reason.evidence() is :is_up { return id }
+    if evidence(reason) is :is_up { return id }
   }
 
   none
@@ -231,7 +216,7 @@ fn Library.is_sent(edit self, id: Str) -> Bool {
     }
   }
 
-  _ = @fetch_song(id) catch SkipReason(reason) { return reason.evidence() is :is_up }
+  _ = @fetch_song(id) catch SkipReason(reason) { return evidence(reason) is :is_up }
   true
 }
 
@@ -247,11 +232,7 @@ fn Library.fetch_song(edit self, id: Str) -> Song {
 
   // Its artist and its sound code are the ones that the server sent.
   claim if succeeds {
-    last web.Response.parse_json<Metadata> returned sent
-      and not is_bad(sent)
-      and text_of(sent.artist) == result.artist
-      and text_of(sent.sound_code) == result.sound_code
-      and (text_of(sent.title) else "") == result.title
+    last web.Response.parse_json<Metadata> returned sent and is_record_of(sent, result)
   }
 
   // A song is only skipped for its id or what the server said of it, and never because the server
@@ -263,7 +244,7 @@ fn Library.fetch_song(edit self, id: Str) -> Song {
       :refused => any web.Client.request failed e { e.code == "403" }
       :not_utf8 => any web.Client.request returned reply { reply.body.utf8() is none }
       else => any web.Response.parse_json<Metadata> returned sent {
-        reason.is_true_of(sent, @codebook)
+        is_true_of(reason, sent, @codebook)
       }
     }
   }
@@ -290,25 +271,9 @@ fn Library.fetch_song(edit self, id: Str) -> Song {
   }
 
   // Some servers report their trouble with a 200 and an object such as {"error": "…"}.
-  if metadata is Metadata { title: none, artist: none, sound_code: none } {
-    fail LibraryFailure.no_metadata(id)
-  }
+  if metadata.is_empty() { fail LibraryFailure.no_metadata(id) }
 
-  if is_null(metadata.title) and is_null(metadata.artist) and is_null(metadata.sound_code) {
-    fail SkipReason.bad_record(:all_null)
-  }
-
-  // A record may be bad whatever else it lacks, so every field is read first.
-  title = read_field(metadata.title, :title) else ""
-  named_artist = read_field(metadata.artist, :artist)
-  given_code = read_field(metadata.sound_code, :sound_code)
-
-  artist = named_artist else fail SkipReason.no_artist
-  if artist_key(artist).is_empty() { fail SkipReason.no_artist }
-
-  code = given_code else fail SkipReason.no_sound_code
-  Song(id, title, artist, sound_code: code, @codebook)
-    else fail SkipReason.undefined_sound_code(code)
+  metadata.song(id, @codebook)
 }
 
 // The client won't send a path that a server might decode into another, as with the id "..", "%2e"
@@ -317,59 +282,4 @@ fn Library.fetch_song(edit self, id: Str) -> Song {
 fn can_go_in_request(id: Str) -> Bool {
   not id.is_empty()
     and id.split('/').all(part => part.is_empty() or web.object_path("/songs/", part) is not none)
-}
-
-fn is_null(field: RawJson?) -> Bool { field is some(value) and value.text() == "null" }
-
-// Returns none if the field is null or left out. Nothing is converted, so a number isn't text.
-fn read_field(field: RawJson?, flaw: Flaw) -> Text? {
-  value = try field
-  if is_null(field) { return none }
-  json.unquote(value.text()) else fail SkipReason.bad_record(flaw)
-}
-
-// ## A song's record, as the claims state it
-
-spec fn text_of(field: RawJson?) -> Text? { json.unquote((try field).text()) }
-
-spec fn is_wrong(field: RawJson?) -> Bool {
-  field is some(value) and value.text() != "null" and text_of(field) is none
-}
-
-spec fn has_fields(sent: Metadata) -> Bool {
-  sent.title is not none or sent.artist is not none or sent.sound_code is not none
-}
-
-spec fn has_artist(sent: Metadata) -> Bool {
-  text_of(sent.artist) is some(artist) and not artist_key(artist).is_empty()
-}
-
-// If several fields aren't text, only the first is the flaw.
-spec fn has_flaw(sent: Metadata, flaw: Flaw) -> Bool {
-  match flaw {
-    :title => is_wrong(sent.title)
-    :artist => is_wrong(sent.artist) and not is_wrong(sent.title)
-    :sound_code =>
-      is_wrong(sent.sound_code) and not is_wrong(sent.title) and not is_wrong(sent.artist)
-    :all_null => [sent.title, sent.artist, sent.sound_code].all(field => field?.text() == "null")
-  }
-}
-
-spec fn is_bad(sent: Metadata) -> Bool {
-  has_flaw(sent, :title)
-    or has_flaw(sent, :artist)
-    or has_flaw(sent, :sound_code)
-    or has_flaw(sent, :all_null)
-}
-
-spec fn SkipReason.is_true_of(self, sent: Metadata, codebook: Codebook) -> Bool {
-  code = text_of(sent.sound_code)
-  match self {
-    :unusable_id | :not_found | :refused | :not_utf8 => false
-    :bad_record(flaw) => has_flaw(sent, flaw)
-    :no_artist => has_fields(sent) and not is_bad(sent) and not has_artist(sent)
-    :no_sound_code => not is_bad(sent) and has_artist(sent) and code is none
-    :undefined_sound_code(given) =>
-      not is_bad(sent) and has_artist(sent) and code == given and not codebook.sounds.has(given)
-  }
 }

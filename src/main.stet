@@ -14,6 +14,7 @@ import ./library { Library, LibraryFailure, Outage }
 import ./log_reader
 import ./pacer { Pacer }
 import ./report
+import ./song_record { Metadata }
 import ./songs { Song }
 import ./station { Station }
 
@@ -45,7 +46,8 @@ claim never uses Pacer.new except [Library.new]
 claim never uses Library.new except [run]
 
 // Every song that's played or tried was made from a reply of the library server.
-claim never uses Song.new except [Library.fetch_song]
+claim never uses Song.new except [Metadata.song]
+claim never uses Metadata.song except [Library.fetch_song]
 
 fn read_station(options: Options) -> Station {
   claim if succeeds {

@@ -4,7 +4,8 @@ import csv
 import printf
 import ./clocks { Slot, Source }
 import ./filled { Filled, Gap }
-import ./library { LibraryFailure, Outage, SkipReason }
+import ./library { LibraryFailure, Outage }
+import ./skip_reason { SkipReason }
 
 const slot_columns: List<Text> = ["date", "day", "time", "category"]
 const song_columns: List<Text> = ["song_id", "title", "artist", "sound_code", "tempo", "voice"]
