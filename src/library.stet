@@ -6,7 +6,7 @@ import web { Http }
 import ./catalog { Catalog }
 import ./pacer { Pacer }
 import ./skip_reason { SkipReason }
-import ./song_record { Metadata, has_artist, has_fields, is_bad, is_record_of, is_true_of }
+import ./song_record { Metadata, has_fields, is_record_of, is_true_of }
 import ./songs { Song }
 import ./sound_codes { Codebook }
 
@@ -128,101 +128,12 @@ pub fn Library.song(edit self, id: Str) -> Frozen<Song>? {
   song
 }
 
-// Why the skips can't be believed.
-pub type Outage =
-  | sends_no_song(example: (Text, SkipReason)?)  // with a skipped song's id and reason
-  | sent_later(id: Text)
-
-// What a skipped song shows about the server.
-type Evidence = is_up | may_be_down | never_asked
-
-// A proxy whose server is down may answer 403 or 404, or with an object such as {"title": 503}.
-// Only a good record that names an artist is surely the library's own.
-fn evidence(reason: SkipReason) -> Evidence {
-  match reason {
-    :unusable_id => :never_asked
-    :not_found | :refused | :not_utf8 | :bad_record(_) | :no_artist => :may_be_down
-    :no_sound_code | :undefined_sound_code(_) => :is_up
-  }
-}
-
-// Fails if a song may have been skipped because the server was down. It first sees that the server
-// is up, and then asks for each doubtful song again, so no single outage can pass both checks.
-pub fn Library.confirm_skips(edit self) {
-  claim identical(@skipped, old @skipped)
-
-  // Each song that was missing, refused, not UTF-8, bad or without an artist was asked for again,
-  // with no better result.
-  claim if succeeds {
-    every id, reason in @skipped {
-      if reason is :not_found | :refused | :not_utf8 | :bad_record(_) | :no_artist {
-        Library.is_sent(_, id) returned false
-      }
-    }
-  }
-
-  // If there were any, the server has just sent a song, so it isn't only sending bad records.
-  claim if succeeds {
-    every _, reason in @skipped {
-      if reason is :not_found | :refused | :not_utf8 | :bad_record(_) | :no_artist {
-        Library.is_sent returned true
-      }
-    }
-  }
-
-  // It only goes on to those once the server has sent a song.
-  claim before Library.is_sent(_, _) {
-    Library.is_sent.calls.size == 0 or Library.is_sent returned true
-  }
-
-  if not @skipped.any((_, reason) => evidence(reason) is :may_be_down) { return }
-
-  is_up = @known_song() is some(known) and @is_sent(known)
-  if not is_up { fail Outage.sends_no_song(@example_reply()) }
-
-  for id, reason in copy @skipped {
-    if evidence(reason) is :may_be_down and @is_sent(id) { fail Outage.sent_later(id) }
-  }
-}
-
-// A server that has changed its replies won't recover by itself, so this gives an example of them.
-// One that has sent a song in this run hasn't changed them.
-fn Library.example_reply(self) -> (Text, SkipReason)? {
-  if @known_song() is not none { return none }
-  for id, reason in @skipped {
-    if reason is :refused | :not_utf8 | :bad_record(_) { return (id, reason) }
-  }
-
-  none
-}
-
-// Returns the id of a song that the server has sent with its artist.
-fn Library.known_song(self) -> Text? {
-  if @seen.entries.first() is some(entry) { return entry.key }
-  for id, reason in @skipped {
-    if evidence(reason) is :is_up { return id }
-  }
-
-  none
-}
-
-// Asks the server again, whatever is remembered, and returns true for a good record with an artist.
-fn Library.is_sent(edit self, id: Str) -> Bool {
-  claim if succeeds { Library.fetch_song(_, id) called }
-  claim if succeeds and not result { Library.fetch_song(_, id) failed SkipReason }
-  claim if succeeds {
-    result == any web.Response.parse_json<Metadata> returned sent {
-      not is_bad(sent) and has_artist(sent)
-    }
-  }
-
-  _ = @fetch_song(id) catch SkipReason(reason) { return evidence(reason) is :is_up }
-  true
-}
+// Returns the id of one of the usable songs that are remembered.
+pub fn Library.remembered_id(self) -> Text? { @seen.entries.first()?.key }
 
 // Only a 403, a 404 or a 410 says that the song can't be had. Skipping songs while the server is in
 // trouble would give a log that blames the rules for its empty slots.
-fn Library.fetch_song(edit self, id: Str) -> Song {
+pub fn Library.fetch_song(edit self, id: Str) -> Song {
   claim before web.Client.request(_, _, _) { can_go_in_request(id) }
   claim before web.Response.parse_json<Metadata>(parsed) {
     last web.Client.request returned reply and identical(parsed, reply)

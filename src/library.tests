@@ -1,82 +1,8 @@
-// These tests script the library server's replies, on a simulated network and clock.
 import client
 import fake_net
-import test_peers { with_peers }
-import ./report
-import ./sound_codes { Sound }
+import ./exchanges { Reply, exchange, fast_female, good_song, look_up }
 
 with fake_net, Http = client.new_pool(quiet: true)
-
-const fast_female = Sound { tempo: "fast", voice: "female" }
-const good_song = `{"title": "Dawn", "artist": "The Owls", "sound_code": "FF", "year": 1999}`
-
-type Delivery = answer | ask_for_wait(Duration) | hang_up | stay_silent
-
-data Reply {
-  status: Int = 200,
-  body: Text = good_song,
-  delivery: Delivery = :answer,
-  after_ms: Int = 5,
-}
-
-data Request { path: Text, at_ms: Int }
-data Exchange { answer: Text, requests: List<Request> }
-
-fn Exchange.paths(self) -> List<Text> { @requests.map(request => request.path) }
-
-fn wait_steps(status: Int, wait: Duration) -> List<test_peers.Step> {
-  headers = "retry-after: {wait.seconds()}\r\ncontent-length: 0\r\nconnection: close"
-  response = "HTTP/1.1 {status} Busy\r\n{headers}\r\n\r\n"
-  [
-    test_peers.Step { after_ms: 5, action: :send(response.into_bytes()) },
-    test_peers.Step { action: :close },
-  ]
-}
-
-// Runs `ask` against a server that gives these replies in order, and then repeats the last. The
-// client may make three requests a second, and remembers two songs. `dials` says how each attempt
-// to connect goes, and its last is repeated too.
-fn exchange(
-  replies: [Reply],
-  dials: [fake_net.ConnectOutcome] = [],
-  ask: concurrent fn(edit Library) -> Text fails LibraryFailure,
-) -> Exchange {
-  site = web.site("http://library:80")
-  codebook = Codebook(["fast"], ["female"], Map.of_pairs([("FF", fast_female)]))
-  var requests = List<Request>()
-  outcome = with_peers(
-    1000h,
-    [test_peers.Server { port: 80, dials }],
-    [],
-    (event, received) => {
-      message = test_peers.read_http_message(edit received) else return []
-      reply = replies[min(requests.size, replies.size - 1)]
-      requests.push(Request { path: message.words().list()[1], at_ms: event.at_ms })
-      match reply.delivery {
-        :answer => test_peers.response_steps(reply.after_ms, reply.status, reply.body)
-        :ask_for_wait(wait) => wait_steps(reply.status, wait)
-        :hang_up => [test_peers.Step { after_ms: 5, action: :close }]
-        :stay_silent => []
-      }
-    },
-    () => {
-      var library = Library(site, rate_limit.WindowLimit { n: 3, per: 1s }, codebook, cache_size: 2)
-      ask(edit library) catch e { report.library_failure(e) }
-    },
-  )
-  expect outcome.unfinished_steps.is_empty()
-  Exchange { answer: outcome.result else "no answer", requests }
-}
-
-// Looks up each of the ids, and returns the songs' titles and then the reasons for any skips.
-fn look_up(replies: [Reply], ids: Str, dials: [fake_net.ConnectOutcome] = []) -> Exchange {
-  exchange(replies, dials, library => {
-    var words = List<Text>()
-    for id in ids.words() { words.push(library.song(id)?.title else "-") }
-    for id, reason in library.skipped { words.push("{id}: {reason}") }
-    words.join(" ")
-  })
-}
 
 test "a category's songs are listed once each" {
   listed = exchange(
@@ -186,46 +112,6 @@ test "a song that can't be used is skipped, and only asked for once" {
   )
   looked_up = look_up([reply, Reply {}], "a b a")
   expect looked_up.answer == "- Dawn - a: {reason}" and looked_up.requests.size == 2
-}
-
-// Looks up a and b, and then confirms the skips. The answer is "confirmed", or the outage.
-fn confirm(replies: [Reply]) -> Exchange {
-  exchange(replies, library => {
-    for id in ["a", "b"] { _ = library.song(id) }
-    library.confirm_skips() catch Outage(found) { return "{found}" }
-    "confirmed"
-  })
-}
-
-const missing = Reply { status: 404 }
-const uncoded = Reply { body: `{"artist": "Bo"}` }
-const no_artist = Reply { body: `{"title": "Dawn"}` }
-const bad = Reply { body: `{"artist": "Bo", "sound_code": 12}` }
-
-fn each_doubtful() -> Reply { each(missing, bad, no_artist) }
-
-test "a missing or bad song is asked for again, after a song that the server has" {
-  known = each(Reply {}, uncoded)
-  confirmed = confirm([each_doubtful(), known, known, each_doubtful()])
-  expect confirmed.answer == "confirmed"
-  expect confirmed.paths() == ["/songs/a", "/songs/b", "/songs/b", "/songs/a"]
-}
-
-test "a song that's skipped for its sound code isn't asked for again" {
-  confirmed = confirm([each(uncoded, Reply { body: `{"artist": "Bo", "sound_code": "?"}` })])
-  expect confirmed.answer == "confirmed" and confirmed.requests.size == 2
-}
-
-fn expect_outage(replies: [Reply], expected: Outage) {
-  expect confirm(replies).answer == "{expected}"
-}
-
-test "a skip isn't believed if the server sends no song, or then sends that one" {
-  expect_outage([Reply {}, each_doubtful()], :sends_no_song(none))
-  expect_outage([missing, each(missing, no_artist)], :sends_no_song(none))
-  expect_outage([missing, bad], :sends_no_song(("b", :bad_record(:sound_code))))
-  expect_outage([bad, each_doubtful()], :sends_no_song(("a", :bad_record(:sound_code))))
-  expect_outage([each_doubtful(), each(Reply {}, uncoded)], :sent_later("a"))
 }
 
 test "a busy server is asked again" {

@@ -10,8 +10,9 @@ import ./clocks { Category, Slot, WeekStart }
 import ./filled { Filled }
 import ./filler { Job }
 import ./last_week { LastWeek }
-import ./library { Library, LibraryFailure, Outage }
+import ./library { Library, LibraryFailure }
 import ./log_reader
+import ./outage { Outage }
 import ./pacer { Pacer }
 import ./report
 import ./song_record { Metadata }
@@ -142,7 +143,7 @@ fn fill_week(
 
   // Each song that was skipped has been checked for an outage.
   claim if succeeds {
-    any Library.confirm_skips(checked) returned _ { identical(checked.skipped, songs.skipped) }
+    any outage.confirm_skips(checked) returned _ { identical(checked.skipped, songs.skipped) }
   }
 
   var song_ids = Map<Category, List<Text>>()
@@ -167,7 +168,7 @@ fn fill_week(
   }
 
   filled = filler.fill(job, edit songs)
-  songs.confirm_skips()
+  outage.confirm_skips(edit songs)
   filled
 }
 

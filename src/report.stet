@@ -4,7 +4,8 @@ import csv
 import printf
 import ./clocks { Slot, Source }
 import ./filled { Filled, Gap }
-import ./library { LibraryFailure, Outage }
+import ./library { LibraryFailure }
+import ./outage { Outage }
 import ./skip_reason { SkipReason }
 
 const slot_columns: List<Text> = ["date", "day", "time", "category"]
@@ -122,8 +123,8 @@ pub fn library_failure(failure: LibraryFailure) -> Text {
   }
 }
 
-pub fn server_outage(outage: Outage, slots: [Slot]) -> Text {
-  match outage {
+pub fn server_outage(found: Outage, slots: [Slot]) -> Text {
+  match found {
     :sends_no_song(none) => not_sending(slots)
     :sends_no_song(some((id, reason))) =>
       "{not_sending(slots)} (for song \"{id}\", {why_skipped(reason)})"
