@@ -4,7 +4,8 @@ import fake_net
 import rate_limit
 import test_peers { with_peers }
 import web { Http }
-import ./library { Library, LibraryFailure }
+import ./library { Library }
+import ./library_server { LibraryFailure }
 import ./report
 import ./sound_codes { Codebook, Sound }
 

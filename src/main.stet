@@ -10,7 +10,8 @@ import ./clocks { Category, Slot, WeekStart }
 import ./filled { Filled }
 import ./filler { Job }
 import ./last_week { LastWeek }
-import ./library { Library, LibraryFailure }
+import ./library { Library }
+import ./library_server { LibraryFailure, LibraryServer }
 import ./log_reader
 import ./outage { Outage }
 import ./pacer { Pacer }
@@ -41,9 +42,10 @@ claim never uses io.save except [run]
 // Every try of every request goes through the one Library's pacer, which keeps to the request
 // limit.
 claim never uses network except [Pacer.send, Pacer.count_try]
-claim never uses web.Client.request except [Library.get]
-claim never uses Library.get except [Library.song_ids, Library.fetch_song]
-claim never uses Pacer.new except [Library.new]
+claim never uses web.Client.request except [LibraryServer.get]
+claim never uses LibraryServer.get except [LibraryServer.song_ids, LibraryServer.fetch_record]
+claim never uses Pacer.new except [LibraryServer.new]
+claim never uses LibraryServer.new except [Library.new]
 claim never uses Library.new except [run]
 
 // Every song that's played or tried was made from a reply of the library server.
@@ -133,7 +135,7 @@ fn fill_week(
   claim if succeeds { keeps_named_songs(slots, result) }
 
   // A list is only asked for if a slot has that category.
-  claim before Library.song_ids(_, asked) {
+  claim before LibraryServer.song_ids(_, asked) {
     any slot in slots { slot.source is :category(name) and name == asked }
   }
 
@@ -280,7 +282,7 @@ spec fn keeps_named_songs(slots: [Slot], filled: Filled) -> Bool {
 }
 
 spec fn was_listed(category: Category, ids: [Text]) -> Bool {
-  any Library.song_ids(_, asked) returned listed { asked == category and listed == ids }
+  any LibraryServer.song_ids(_, asked) returned listed { asked == category and listed == ids }
 }
 
 // Escapes any control characters, since a message may quote the library server.

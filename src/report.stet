@@ -4,7 +4,7 @@ import csv
 import printf
 import ./clocks { Slot, Source }
 import ./filled { Filled, Gap }
-import ./library { LibraryFailure }
+import ./library_server { LibraryFailure }
 import ./outage { Outage }
 import ./skip_reason { SkipReason }
 
