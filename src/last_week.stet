@@ -66,18 +66,61 @@ pub fn LastWeek.starting_order(self, category: Str, ids: [Text]) -> List<Text> {
   // Ties keep the server's order, wrapping round from the last bookmark.
   claim @follows_numbers(result, category, wrapped_after(@last_bookmark(category, ids), ids))
 
-  start = if @last_bookmark(category, ids) is some(at) { at + 1 } else { 0 }
-  @in_turn_order(category, ids[start..] + ids[..start])
+  bookmarks = @bookmarks(category, ids)
+  start = match bookmarks.first() {
+    some(latest) => 1 + (ids.find(latest) else panic("a bookmark is a song that's listed"))
+    none => 0
+  }
+
+  wrapped = ids[start..] + ids[..start]
+  prove wrapped == wrapped_after(@last_bookmark(category, ids), ids)
+  prove every id: Text { wrapped.has(id) == ids.has(id) }
+  prove every id: Text {
+    @is_bookmark(category, wrapped, id) == @is_bookmark(category, ids, id)
+  }
+
+  @in_turn_order(category, wrapped, bookmarks)
+}
+
+// Returns the ids of the category's bookmarks, starting with the one that was played last. Each
+// sound code has one, so that a code whose songs are often passed over keeps its place.
+fn LastWeek.bookmarks(self, category: Str, ids: [Text]) -> List<Text> {
+  claim @are_bookmarks(result, category, ids)
+  claim result.first() == @last_row(category, ids)?.song_id
+
+  played = Set.of(ids.filter(id => @last_plays.has(id)))
+  var bookmarks = List<Text>(), codes = Set<Text>()
+  for at, row in reverse @rows {
+    invariant every code: Text {
+      codes.has(code) == any later in at..@rows.size {
+        @rows[later].plays_one_of(category, ids) and @rows[later].sound_code == code
+      }
+    }
+
+    invariant every id: Text {
+      bookmarks.has(id) == any last in at..@rows.size {
+        @rows[last].song_id == id and @is_last_of_its_code(last, category, ids)
+      }
+    }
+
+    if row.category == category and played.has(row.song_id) and not codes.has(row.sound_code) {
+      codes.add(row.sound_code)
+      bookmarks.push(row.song_id)
+    }
+  }
+
+  bookmarks
 }
 
 // Sorts the ids by their last plays and then by their numbers, and leaves ties as they are.
-fn LastWeek.in_turn_order(self, category: Str, ids: [Text]) -> List<Text> {
+fn LastWeek.in_turn_order(self, category: Str, ids: [Text], bookmarks: [Text]) -> List<Text> {
+  proved require @are_bookmarks(bookmarks, category, ids) and is_wrapped(ids, bookmarks)
   claim is_permutation(result, ids)
   claim @is_longest_rested_first(result)
   claim if @rows.is_empty() { result == ids }
   claim @follows_numbers(result, category, ids)
 
-  numbers = @numbers(category, ids)
+  numbers = @numbers(category, ids, bookmarks)
   var places = List.filled_by(ids.size, at => at)
   spec unsorted = places
   prove unsorted.map(at => ids[at]) == ids
@@ -102,59 +145,22 @@ fn LastWeek.in_turn_order(self, category: Str, ids: [Text]) -> List<Text> {
 }
 
 // Numbers the songs that weren't played, going down `ids` and starting again after each bookmark.
-fn LastWeek.numbers(self, category: Str, ids: [Text]) -> List<Int> {
+// The count doesn't wrap round, so the list has to be turned to end at a bookmark, if it has any.
+fn LastWeek.numbers(self, category: Str, ids: [Text], bookmarks: [Text]) -> List<Int> {
+  proved require @are_bookmarks(bookmarks, category, ids) and is_wrapped(ids, bookmarks)
   claim result.size == ids.size
   claim every at, number in result { number == @number_at(category, ids, at) }
 
-  bookmarks = @bookmarks(category, ids)
+  marked = Set.of(bookmarks)
   var numbers = List<Int>(), number = 0
   for at, id in ids {
     invariant numbers.size == at and number == @number_at(category, ids, at - 1)
 
-    if bookmarks.has(id) { number = 0 } else if not @last_plays.has(id) { number += 1 }
+    if marked.has(id) { number = 0 } else if not @last_plays.has(id) { number += 1 }
     numbers.push(number)
   }
 
   numbers
-}
-
-// Each sound code has a bookmark, so that a code whose songs are often passed over keeps its place.
-fn LastWeek.bookmarks(self, category: Str, ids: [Text]) -> Set<Text> {
-  claim every id: Text { result.has(id) == @is_bookmark(category, ids, id) }
-
-  played = Set.of(ids.filter(id => @last_plays.has(id)))
-  var last_rows = Map<Text, Size>()  // by code
-  for at, row in @rows {
-    invariant every code, last in last_rows {
-      last < at and @rows[last].sound_code == code and @rows[last].plays_one_of(category, ids)
-    }
-
-    invariant every done in 0..at {
-      if @rows[done].plays_one_of(category, ids) {
-        last_rows.get(@rows[done].sound_code) is some(last) and done <= last
-      }
-    }
-
-    if row.category == category and played.has(row.song_id) { last_rows[row.sound_code] = at }
-  }
-
-  Set.of(last_rows.map((_, last) => @rows[last].song_id))
-}
-
-// Returns the position in `ids` of the song in the category's last row that has one of them.
-fn LastWeek.last_bookmark(self, category: Str, ids: [Text]) -> Int? {
-  claim match result {
-    some(at) => 0 <= at < ids.size and any last in 0..@rows.size {
-      @rows[last].song_id == ids[at]
-        and @rows[last].plays_one_of(category, ids)
-        and every later in last + 1..@rows.size { not @rows[later].plays_one_of(category, ids) }
-    }
-    none => every row in @rows { not row.plays_one_of(category, ids) }
-  }
-
-  played = Set.of(ids.filter(id => @last_plays.has(id)))
-  row = try @rows.last_where(row => row.category == category and played.has(row.song_id))
-  ids.find(row.song_id)
 }
 
 // ## The rotations, as the claims state them
@@ -165,6 +171,19 @@ spec fn Row.plays_one_of(self, category: Str, ids: [Text]) -> Bool {
   @category == category and @song_id != "" and ids.has(@song_id)
 }
 
+spec fn LastWeek.last_row(self, category: Str, ids: [Text]) -> Row? {
+  @rows.last_where(row => row.plays_one_of(category, ids))
+}
+
+// The position in `ids` of the song in the category's last row that has one of them.
+spec fn LastWeek.last_bookmark(self, category: Str, ids: [Text]) -> Int? {
+  ids.find((try @last_row(category, ids)).song_id)
+}
+
+spec fn is_wrapped(ids: [Text], bookmarks: [Text]) -> Bool {
+  bookmarks.is_empty() or ids.last() is some(last) and bookmarks.has(last)
+}
+
 spec fn wrapped_after(bookmark: Int?, ids: [Text]) -> [Text] {
   if bookmark is some(at) and 0 <= at < ids.size { ids[at + 1..] + ids[..at + 1] } else { ids }
 }
@@ -172,10 +191,20 @@ spec fn wrapped_after(bookmark: Int?, ids: [Text]) -> [Text] {
 // The song is in the category's last row with some code, of the rows whose songs it still lists.
 spec fn LastWeek.is_bookmark(self, category: Str, ids: [Text], id: Str) -> Bool {
   any last, row in @rows {
-    row.song_id == id and row.plays_one_of(category, ids) and every later in last + 1..@rows.size {
+    row.song_id == id and @is_last_of_its_code(last, category, ids)
+  }
+}
+
+spec fn LastWeek.is_last_of_its_code(self, at: Int, category: Str, ids: [Text]) -> Bool {
+  @rows.get(at) is some(row)
+    and row.plays_one_of(category, ids)
+    and every later in at + 1..@rows.size {
       if @rows[later].plays_one_of(category, ids) { @rows[later].sound_code != row.sound_code }
     }
-  }
+}
+
+spec fn LastWeek.are_bookmarks(self, bookmarks: [Text], category: Str, ids: [Text]) -> Bool {
+  every id: Text { bookmarks.has(id) == @is_bookmark(category, ids, id) }
 }
 
 // Counts the songs that weren't played, from just after the nearest bookmark down to `ids[at]`.

@@ -1,6 +1,7 @@
 // The order in which a category's songs get their turns. It never gains or loses a song.
 
-// The ids start with the longest rested. They're frozen since the search copies its rotations.
+// The ids start with the one whose turn is next. They're frozen since the search copies its
+// rotations.
 pub type Rotation { pub readonly ids: List<Frozen<Text>> }
   claim every method {
     every id: Text { @has(id) == (old self).has(id) }
