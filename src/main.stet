@@ -3,6 +3,7 @@
 // Fills the song slots of a week's program log from the library server at LIBRARY_URL.
 import cli
 import io
+import rate_limit
 import settings
 import system
 import web
@@ -52,6 +53,17 @@ claim never uses Library.new except [run]
 claim never uses Song.new except [Metadata.song]
 claim never uses Metadata.song except [Library.fetch_song]
 
+// Reads a file that the new log mustn't replace. `name` says what it is, for the message.
+fn read_input(file: cli.File, name: Str, out: cli.File) -> List<u8> {
+  contents = io.read(file.path()) catch e { fail Failure.bad_input("{e}") }
+  is_overwritten = io.is_same_file(file.path(), out.path()) catch e {
+    fail Failure.bad_input("{e}")
+  }
+
+  if is_overwritten { fail Failure.bad_input("--out is {name}") }
+  contents
+}
+
 fn read_station(options: Options) -> Station {
   claim if succeeds {
     any io.read(path) returned contents {
@@ -61,14 +73,7 @@ fn read_station(options: Options) -> Station {
     }
   }
 
-  path = options.station.path()
-  contents = io.read(path) catch e { fail Failure.bad_input("{e}") }
-  is_overwritten = io.is_same_file(path, options.out.path()) catch e {
-    fail Failure.bad_input("{e}")
-  }
-
-  if is_overwritten { fail Failure.bad_input("--out is the station file") }
-
+  contents = read_input(options.station, "the station file", options.out)
   station.parse(contents) catch e { fail Failure.bad_input("in the station file, {e.message}") }
 }
 
@@ -87,20 +92,10 @@ fn read_last_week(options: Options, setup: Station) -> Frozen<LastWeek> {
     }
   }
 
-  claim if succeeds and options.after is some(given) {
-    any io.is_same_file(first, second) returned false {
-      first == given.path() and second == options.out.path()
-    }
-  }
+  claim if succeeds { spares_last_week(options, options.out.path()) }
 
   file = options.after else return LastWeek([])
-  contents = io.read(file.path()) catch e { fail Failure.bad_input("{e}") }
-  is_overwritten = io.is_same_file(file.path(), options.out.path()) catch e {
-    fail Failure.bad_input("{e}")
-  }
-
-  if is_overwritten { fail Failure.bad_input("--out is last week's log") }
-
+  contents = read_input(file, "last week's log", options.out)
   reading = log_reader.parse(contents, options.week, setup.codebook) catch e {
     fail Failure.bad_input("in last week's log, {e.message}")
   }
@@ -121,7 +116,7 @@ fn fill_week(
   setup: Station,
   last_week: Frozen<LastWeek>,
   slots: [Slot],
-  edit songs: Library,
+  edit song_library: Library,
 ) -> Filled {
   claim if succeeds {
     result.log.rules == setup.rules and result.log.slots.size == slots.size
@@ -129,7 +124,8 @@ fn fill_week(
 
   claim if succeeds { identical(result.log.last_week, last_week) }
   claim if succeeds {
-    identical(songs.codebook, old songs.codebook) and is_filled_from(songs, slots, result)
+    identical(song_library.codebook, old song_library.codebook)
+      and is_filled_from(song_library, slots, result)
   }
 
   claim if succeeds { keeps_named_songs(slots, result) }
@@ -145,7 +141,9 @@ fn fill_week(
 
   // Each song that was skipped has been checked for an outage.
   claim if succeeds {
-    any outage.confirm_skips(checked) returned _ { identical(checked.skipped, songs.skipped) }
+    any outage.confirm_skips(checked) returned _ {
+      identical(checked.skipped, song_library.skipped)
+    }
   }
 
   var song_ids = Map<Category, List<Text>>()
@@ -157,7 +155,7 @@ fn fill_week(
     invariant every category, ids in song_ids { was_listed(category, ids) }
 
     if slot.source is :category(name) and not song_ids.has(name) {
-      song_ids[name] = songs.song_ids(name)
+      song_ids[name] = song_library.song_ids(name)
     }
   }
 
@@ -169,75 +167,36 @@ fn fill_week(
     song_ids,
   }
 
-  filled = filler.fill(job, edit songs)
-  outage.confirm_skips(edit songs)
+  filled = filler.fill(job, edit song_library)
+  outage.confirm_skips(edit song_library)
   filled
 }
 
 // Returns true if every slot was filled.
 fn run(options: Options) -> Bool {
-  // The log is only saved after the whole week has been worked out.
-  claim before io.save(_, _) { fill_week returned _ }
-
-  // Unless the week has no slots, one of them has a song or was blocked by a rule.
-  claim before io.save(_, _) {
-    last fill_week returned filled and (filled.log.slots.is_empty() or filled.has_found_a_song())
+  // Each step is given what was read, and is taken once.
+  claim does_each_step_once()
+  claim before read_last_week(asked, setup) { identical(asked, options) and is_station_read(setup) }
+  claim before Library.new(_, request_limit) { is_station_limit(request_limit) }
+  claim before fill_week(setup, last_week, _, _) {
+    is_station_read(setup) and is_last_week_read(last_week)
   }
 
-  // It never takes the place of last week's log.
-  claim before io.save(path, _) {
-    if options.after is some(file) {
-      any io.is_same_file(first, second) returned false { first == file.path() and second == path }
-    }
-  }
-
-  // It's the log of the week that was asked for, by this station's clocks, rules and sound codes.
+  // All that's saved is the log that was asked for.
   claim before io.save(path, text) {
-    path == options.out.path() and any read_station returned setup {
-      any fill_week(_, _, slots, songs) returned filled {
-        clocks.is_week_of(slots, setup.clocks, options.week)
-          and filled.log.rules == setup.rules
-          and identical(songs.codebook, setup.codebook)
-          and keeps_named_songs(slots, filled)
-          and report.spells_log(text, slots, filled)
-      }
-    }
+    path == options.out.path()
+      and spares_last_week(options, path)
+      and is_week_worth_saving()
+      and is_log_of(text, options.week)
   }
 
-  // The week is filled once, with the settings that were read.
-  claim fill_week.calls.size <= 1 and read_station.calls.size <= 1
-  claim before fill_week(given, _, _, _) {
-    last read_station returned setup and identical(given, setup)
-  }
-
-  // It goes on from the log that --after names, under the same settings.
-  claim read_last_week.calls.size <= 1
-  claim before fill_week(_, given, _, _) {
-    last read_last_week returned last_week and identical(given, last_week)
-  }
-
-  claim before read_last_week(asked, given) {
-    identical(asked, options) and last read_station returned setup and identical(given, setup)
-  }
-
-  claim Library.new.calls.size <= 1
-  claim before Library.new(_, request_limit) {
-    last read_station returned setup and request_limit == setup.request_limit
-  }
-
-  // What's printed and returned is about the log that was saved.
-  claim if succeeds {
-    io.save returned _ and any fill_week(_, _, slots, _) returned filled {
-      io.printed() == report.summary(slots, filled.gaps)
-        and result == every slot in filled.log.slots { slot is not none }
-    }
-  }
+  claim if succeeds { io.save returned _ and reports_on_log(is_full: result) }
 
   setup = read_station(options)
   last_week = read_last_week(options, setup)
   slots = clocks.week_slots(setup.clocks, options.week)
-  var songs = Library(library_site(), setup.request_limit, setup.codebook)
-  filled = fill_week(setup, last_week, slots, edit songs) catch e {
+  var song_library = Library(library_site(), setup.request_limit, setup.codebook)
+  filled = fill_week(setup, last_week, slots, edit song_library) catch e {
     fail Failure.library_failed(match e {
       LibraryFailure(failure) => report.library_failure(failure)
       Outage(found) => report.server_outage(found, slots)
@@ -245,10 +204,10 @@ fn run(options: Options) -> Bool {
   }
 
   if filled.lacks_usable_songs() {
-    fail Failure.library_failed(report.no_usable_song(songs.skipped))
+    fail Failure.library_failed(report.no_usable_song(song_library.skipped))
   }
 
-  for id, reason in songs.skipped { Log.line(line_for(report.skipped_song(id, reason))) }
+  for id, reason in song_library.skipped { Log.line(line_for(report.skipped_song(id, reason))) }
 
   io.save(options.out.path(), report.log_csv(slots, filled)) catch e {
     fail Failure.write_failed("can't save the log: {e}")
@@ -259,30 +218,6 @@ fn run(options: Options) -> Bool {
   }
 
   filled.gaps.is_empty()
-}
-
-// The log was filled for these slots' sources, with the songs that the server listed for each
-// category.
-spec fn is_filled_from(songs: Library, slots: [Slot], filled: Filled) -> Bool {
-  any filler.fill<Library>(job, _) returned _ {
-    job.is_met_by(filled, songs) and job.slots.size == slots.size and every at, slot in slots {
-      job.slots[at] == slot.source
-        and if slot.source is :category(name) {
-          job.song_ids.get(name) is some(ids) and was_listed(name, ids)
-        }
-    }
-  }
-}
-
-// A slot that names its song has that one or none.
-spec fn keeps_named_songs(slots: [Slot], filled: Filled) -> Bool {
-  every at, slot in slots {
-    if slot.source is :song(id) and filled.log.slots.get(at) is some(some(song)) { song.id == id }
-  }
-}
-
-spec fn was_listed(category: Category, ids: [Text]) -> Bool {
-  any LibraryServer.song_ids(_, asked) returned listed { asked == category and listed == ids }
 }
 
 // Escapes any control characters, since a message may quote the library server.
@@ -299,4 +234,86 @@ fn main() -> u8 {
   }
 
   if is_full { 0 } else { 1 }
+}
+
+// ## A run, as the claims state it
+
+// Each input is read once, the requests share one count, and one week is filled.
+spec fn does_each_step_once() -> Bool {
+  read_station.calls.size <= 1
+    and read_last_week.calls.size <= 1
+    and Library.new.calls.size <= 1
+    and fill_week.calls.size <= 1
+}
+
+spec fn is_station_read(given: Station) -> Bool {
+  last read_station returned setup and identical(given, setup)
+}
+
+spec fn is_station_limit(request_limit: rate_limit.WindowLimit) -> Bool {
+  last read_station returned setup and request_limit == setup.request_limit
+}
+
+spec fn is_last_week_read(given: Frozen<LastWeek>) -> Bool {
+  last read_last_week returned last_week and identical(given, last_week)
+}
+
+// The path has been checked not to be last week's log.
+spec fn spares_last_week(options: Options, path: Path) -> Bool {
+  if options.after is some(file) {
+    any io.is_same_file(first, second) returned false { first == file.path() and second == path }
+  }
+}
+
+// The whole week has been worked out. Unless it has no slots, one of them has a song or was blocked
+// by a rule.
+spec fn is_week_worth_saving() -> Bool {
+  last fill_week returned filled and (filled.log.slots.is_empty() or filled.has_found_a_song())
+}
+
+// The text is the log of that week, by this station's clocks, rules and sound codes.
+spec fn is_log_of(text: [u8], week: WeekStart) -> Bool {
+  any read_station returned setup {
+    any fill_week(_, _, slots, song_library) returned filled {
+      clocks.is_week_of(slots, setup.clocks, week)
+        and filled.log.rules == setup.rules
+        and identical(song_library.codebook, setup.codebook)
+        and keeps_named_songs(slots, filled)
+        and report.spells_log(text, slots, filled)
+    }
+  }
+}
+
+// What's printed and returned is about the log that was saved.
+spec fn reports_on_log(is_full: Bool) -> Bool {
+  any fill_week(_, _, slots, _) returned filled {
+    io.printed() == report.summary(slots, filled.gaps)
+      and is_full == every slot in filled.log.slots { slot is not none }
+  }
+}
+
+// The log was filled for these slots' sources, with the songs that the server listed for each
+// category.
+spec fn is_filled_from(song_library: Library, slots: [Slot], filled: Filled) -> Bool {
+  any filler.fill<Library>(job, _) returned _ {
+    job.is_met_by(filled, song_library)
+      and job.slots.size == slots.size
+      and every at, slot in slots {
+        job.slots[at] == slot.source
+          and if slot.source is :category(name) {
+            job.song_ids.get(name) is some(ids) and was_listed(name, ids)
+          }
+      }
+  }
+}
+
+// A slot that names its song has that one or none.
+spec fn keeps_named_songs(slots: [Slot], filled: Filled) -> Bool {
+  every at, slot in slots {
+    if slot.source is :song(id) and filled.log.slots.get(at) is some(some(song)) { song.id == id }
+  }
+}
+
+spec fn was_listed(category: Category, ids: [Text]) -> Bool {
+  any LibraryServer.song_ids(_, asked) returned listed { asked == category and listed == ids }
 }
