@@ -3,29 +3,20 @@
 import csv
 import datetime
 import itertools
-import json
 import os
 import pathlib
 import subprocess
-import sys
 import time
 
-example = pathlib.Path(__file__).resolve().parent.parent / "example"
-sys.path.insert(0, str(example))
-import library
+import harness
+from harness import first_week, library
+from log_checks import check_report, check_rules, check_slots, check_songs
 
-server = library.serve(int(os.environ["PORT"]), {})
-first_week = datetime.date(2027, 1, 11)
+server = library.serve(harness.port, {})
 
 
 def run_program(stdout, week=first_week, files=("--out", "log.csv")):
-    return subprocess.run(
-        [os.environ["PROGRAM"], "station.json", "--week", week.isoformat(), *files],
-        env={**os.environ, "LIBRARY_URL": f"http://127.0.0.1:{server.server_port}"},
-        stdout=stdout,
-        stderr=subprocess.PIPE,
-        text=True,
-    )
+    return harness.finish(harness.start(week, files, stdout))
 
 
 def fill(name, songs, after=None, **changes):
@@ -33,9 +24,7 @@ def fill(name, songs, after=None, **changes):
 
     With `after`, which is the rows that are in log.csv, it goes on from them to the next week.
     """
-    station = json.loads((example / "station.json").read_text())
-    station.update(changes, request_limit={"requests": 100_000, "seconds": 1})
-    pathlib.Path("station.json").write_text(json.dumps(station))
+    station = harness.write_station(**changes)
     server.songs, server.paths = songs, []
 
     week, files = first_week, ["--out", "log.csv"]
@@ -57,53 +46,6 @@ def fill(name, songs, after=None, **changes):
     check_rules((after or []) + rows, station["rules"])
     check_report(rows, run)
     return rows
-
-
-def check_slots(rows, clocks, week):
-    """The rules are checked down the rows, which only means something if those are in on-air order."""
-    expected = []
-    for offset, hour in itertools.product(range(7), range(24)):
-        date = week + datetime.timedelta(days=offset)
-        day = date.strftime("%a").lower()
-        for clock in clocks:
-            if day in clock.get("days", [day]) and hour in clock.get("hours", [hour]):
-                for slot in clock["slots"]:
-                    label = slot.get("category") or f"song {slot['song']}"
-                    expected.append((str(date), day, f"{hour:02}:{slot['minute']:02}", label))
-                break
-    assert [(row["date"], row["day"], row["time"], row["category"]) for row in rows] == expected
-
-
-def check_songs(rows, songs, sound_codes):
-    for row in rows:
-        if row["song_id"]:
-            song = songs[row["song_id"]]
-            if row["category"].startswith("song "):
-                song = {**song, "category": f"song {row['song_id']}"}
-            assert "category" in song, row
-            assert song.items() <= row.items(), row
-            assert sound_codes[song["sound_code"]].items() <= row.items(), row
-
-
-def check_rules(rows, rules):
-    for aspect in ["tempo", "voice"]:
-        for value, run in itertools.groupby(row[aspect] for row in rows):
-            assert value == "" or len(list(run)) <= rules[f"max_{aspect}_run"], aspect
-
-    last_played = {}
-    for at, row in enumerate(rows):
-        if row["artist"] in last_played:
-            assert at - last_played[row["artist"]] - 1 >= rules["artist_separation"], row
-        if row["song_id"]:
-            last_played[row["artist"]] = at
-
-
-def check_report(rows, run):
-    empty = [row for row in rows if not row["song_id"]]
-    lines = ["{day} {date} {time} {category}: {why_empty}".format(**row) for row in empty]
-    lines.append(f"Filled {len(rows) - len(empty):,} of {len(rows):,} slots.")
-    assert run.stdout.splitlines() == lines
-    assert run.returncode == (1 if empty else 0)
 
 
 def count_empty(rows):
@@ -175,9 +117,7 @@ for number in [1, 2, 3]:
     assert count_empty(rows) == 0 and (played == set(songs)) == (number > 1)
 
 # Gold lists all its fast songs first, and they have to alternate with the slow ones.
-songs = library.make_songs({"gold": 8000}, artist_count=1)
-for at, song in enumerate(songs.values()):
-    song.update(artist=f"Artist {at}", sound_code="FF" if at < 4000 else "SM")
+songs = harness.songs_by_different_artists(["FF"] * 4000 + ["SM"] * 4000)
 alternating = {"clocks": clocks_of(["gold"] * 12), "rules": {**rules_of(separation=8), "max_tempo_run": 1}}
 rows, played = None, set()
 for number in [1, 2, 3, 4]:
