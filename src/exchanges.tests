@@ -28,6 +28,17 @@ pub data Exchange { answer: Text, requests: List<Request> }
 
 pub fn Exchange.paths(self) -> List<Text> { @requests.map(request => request.path) }
 
+pub fn Exchange.times(self) -> List<Int> { @requests.map(request => request.at_ms) }
+
+// Expects that no second has more than three of the requests that came at these times. `waits` says
+// how much later the server may have counted each one, if that matters to the test.
+pub fn expect_under_limit(times: [Int], waits: [Int] = []) {
+  for at in 3..times.size {
+    counted_at = times[at - 3] + if waits.is_empty() { 0 } else { waits[at - 3] }
+    expect times[at] - counted_at >= 1_000
+  }
+}
+
 fn wait_steps(status: Int, wait: Duration) -> List<test_peers.Step> {
   headers = "retry-after: {wait.seconds()}\r\ncontent-length: 0\r\nconnection: close"
   response = "HTTP/1.1 {status} Busy\r\n{headers}\r\n\r\n"

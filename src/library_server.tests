@@ -1,6 +1,6 @@
 import client
 import fake_net
-import ./exchanges { Reply, exchange, look_up }
+import ./exchanges { Reply, exchange, expect_under_limit, look_up }
 
 with fake_net, Http = client.new_pool(quiet: true)
 
@@ -140,9 +140,9 @@ test "any mix of trouble is waited out, if each song comes by its fifth try" (
   looked_up = look_up(replies, List.filled_by(troubles.size, at => "{at}").join(" "))
   expect looked_up.answer == "Dawn ".repeat(troubles.size).trim()
 
-  times = looked_up.requests.map(request => request.at_ms)
+  times = looked_up.times()
   expect times.size == replies.size
-  for at in 3..times.size { expect times[at] - times[at - 3] >= 1_000 }
+  expect_under_limit(times)
   for at, reply in replies {
     if reply is Reply { status: 429 | 503, delivery: :ask_for_wait(wait), .. } {
       expect times[at + 1] - times[at] >= wait.ms()
@@ -168,23 +168,23 @@ test "a server in trouble is a failure, and not a reason to skip the song" {
 test "a connection that's lost after a good reply is tried again under the limit" {
   replies =
     List.filled_by(20, at => Reply { delivery: if at % 2 == 0 { :answer } else { :hang_up } })
-  times = look_up(replies, "a b c d e f g h").requests.map(request => request.at_ms)
+  times = look_up(replies, "a b c d e f g h").times()
   expect times.size == 15
-  for at in 3..times.size { expect times[at] - times[at - 3] >= 1_000 }
+  expect_under_limit(times)
 }
 
 test "no second has more requests than the limit, counting retries" {
   replies = [Reply {}, Reply { status: 503 }, Reply {}, Reply {}, Reply { status: 502 }, Reply {}]
-  times = look_up(replies, "a b c d e f g h i j k l").requests.map(request => request.at_ms)
+  times = look_up(replies, "a b c d e f g h i j k l").times()
   expect times.size == 14 and times[13] < 8_000
-  for at in 3..times.size { expect times[at] - times[at - 3] >= 1_000 }
+  expect_under_limit(times)
 }
 
 test "a slow connection doesn't bring its request closer to the later ones" {
   looked_up = look_up([Reply {}], "a b c d e f g", dials: [:delay(700), :delay(0)])
-  times = looked_up.requests.map(request => request.at_ms)
+  times = looked_up.times()
   expect times.size == 7
-  for at in 3..times.size { expect times[at] - times[at - 3] >= 1_000 }
+  expect_under_limit(times)
 }
 
 // These are all inside the time that a try may take.
@@ -207,18 +207,16 @@ test "however long each try takes to get there, no second has more requests than
 
   ids = List.filled_by(replies.count(reply => reply.status == 200), at => "{at}").join(" ")
   dials = tries.map(each => fake_net.ConnectOutcome.delay(100 * each.to_connect))
-  requests = look_up(replies, ids, dials).requests
-  expect requests.size == tries.size
-  for at in 3..requests.size {
-    expect requests[at].at_ms - (requests[at - 3].at_ms + replies[at - 3].after_ms) >= 1_000
-  }
+  times = look_up(replies, ids, dials).times()
+  expect times.size == tries.size
+  expect_under_limit(times, waits: replies.map(reply => reply.after_ms))
 }
 
 test "a server that stalls, and then reads the tries that timed out, is still under the limit" {
   stalled = each(1, 2)
   replies = List.filled(stalled, Reply { delivery: :stay_silent }) + [Reply {}]
-  arrivals = look_up(replies, "a b c d e").requests.map(request => request.at_ms)
+  arrivals = look_up(replies, "a b c d e").times()
   times = arrivals.map(arrival => max(arrival, arrivals[stalled]))
   expect times.size == stalled + 5
-  for at in 3..times.size { expect times[at] - times[at - 3] >= 1_000 }
+  expect_under_limit(times)
 }
