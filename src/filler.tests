@@ -304,31 +304,6 @@ test "a song that wasn't played last week gets its first turn before any that wa
   }
 }
 
-type RunLength = Int where 1 <= it <= 3
-type SongCount = Int where 1 <= it <= 20
-type SlotCount = Int where 2 <= it <= 12
-
-// Other lists may still have songs passed over, as README.md says.
-test "weeks in a row play all of a list that has as many fast songs as slow ones, sorted by code" (
-  tempo: RunLength,
-  voice: RunLength,
-  song_count: SongCount,
-  slot_count: SlotCount,
-) {
-  ids = ["fi", "sm"].flat_map(code => List.filled_by(song_count, at => "A{code}{at}"))
-  job = job_of(rules_of(tempo, voice), List.filled(slot_count, ids.join(" ")))
-  var rows = List<Row>(), played = Set<Text>()
-  for _ in 0..2 * ids.size {
-    week = fill_sample(Job { ..job, last_week: LastWeek(rows) }).ids()
-    rows = week.map(id => Row(ids.join(" "), id, id[..1], id[1..3], sample_codes))
-    played.extend(week)
-  }
-
-  // Of all these lists, the bookmarks lead just one into a cycle that leaves a song out.
-  is_cycle = min(tempo, voice) == 2 and song_count == 17 and slot_count == 11
-  expect ids.filter(id => not played.has(id)).join(" ") == if is_cycle { "Asm16" } else { "" }
-}
-
 // Tries every way to fill the rest of the log.
 fn can_be_finished(job: Job, ids: [Text], after: [Text]) -> Bool {
   if not obeys(job.rules, ids, after) { return false }
@@ -395,4 +370,45 @@ fn look_alike(id: Str, rules: Rules, edit rng: random.Rng) -> Text {
 fn random_id(edit rng: random.Rng) -> Text {
   artist = Artist.all[rng.below(4)]
   SmallSong { artist, is_fast: rng.below(2) == 0, is_male: rng.below(2) == 0 }.id()
+}
+
+// ## Weeks in a row
+
+type RunLength = Int where 1 <= it <= 3
+type SongCount = Int where 1 <= it <= 20
+type SlotCount = Int where 2 <= it <= 12
+
+// A list of `song_count` fast songs and then as many slow ones, for weeks of `slot_count` slots.
+data EvenList { tempo: RunLength, voice: RunLength, song_count: SongCount, slot_count: SlotCount }
+
+// Fills many weeks, each going on from the one before, and returns the songs that none of them had.
+fn EvenList.never_played(self) -> List<Text> {
+  ids = ["fi", "sm"].flat_map(code => List.filled_by(@song_count, at => "A{code}{at}"))
+  job = job_of(rules_of(@tempo, @voice), List.filled(@slot_count, ids.join(" ")))
+  var rows = List<Row>(), played = Set<Text>()
+  for _ in 0..2 * ids.size {
+    week = fill_sample(Job { ..job, last_week: LastWeek(rows) }).ids()
+    rows = week.map(id => Row(ids.join(" "), id, id[..1], id[1..3], sample_codes))
+    played.extend(week)
+  }
+
+  ids.filter(id => not played.has(id))
+}
+
+// The bookmarks can lead into a cycle that leaves a song out, as README.md warns. These are the
+// only even lists for which they do.
+const known_cycles: List<EvenList> = [
+  EvenList { tempo: 2, voice: 2, song_count: 17, slot_count: 11 },
+  EvenList { tempo: 2, voice: 3, song_count: 17, slot_count: 11 },
+  EvenList { tempo: 3, voice: 2, song_count: 17, slot_count: 11 },
+]
+
+test "weeks in a row play all of an even list, unless it's one of the known cycles" (
+  list: EvenList,
+) {
+  expect list.never_played().is_empty() == not known_cycles.has(list)
+}
+
+test "each known cycle leaves out just the last slow song" {
+  expect each(known_cycles).never_played() == ["Asm16"]
 }

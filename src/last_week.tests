@@ -65,7 +65,8 @@ table SmallCode | text: Str {
 
 data Play { category: SmallCategory, id: SmallId, code: SmallCode }
 
-// This follows the tickets' words, one song at a time.
+// Works out the order that README.md gives under "Going on from last week", one song at a time. It
+// shares no code with the program.
 fn plain_order(plays: [Play], listed: [SmallId]) -> List<SmallId> {
   var start = 0, bookmarks = Map<SmallCode, SmallId>()
   for play in plays {
