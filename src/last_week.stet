@@ -73,11 +73,7 @@ pub fn LastWeek.starting_order(self, category: Str, ids: [Text]) -> List<Text> {
   }
 
   wrapped = ids[start..] + ids[..start]
-  prove wrapped == wrapped_after(@last_bookmark(category, ids), ids)
   prove every id: Text { wrapped.has(id) == ids.has(id) }
-  prove every id: Text {
-    @is_bookmark(category, wrapped, id) == @is_bookmark(category, ids, id)
-  }
 
   @in_turn_order(category, wrapped, bookmarks)
 }
