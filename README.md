@@ -4,10 +4,14 @@ Fills the song slots of a week's radio program log from the station's library se
 
 ## Running it
 
-Build it with `stet build`, and try it against a stand-in server, which runs for a minute:
+The program needs a station file, the date that the week starts on, a place to save the log, and the library server's address in the environment variable `LIBRARY_URL`. To try it without a server of your own, run this from the project's top folder:
 
-    python3 example/library.py 8080 &
-    LIBRARY_URL=http://127.0.0.1:8080 tmp/main example/station.json --week 2027-01-11 --out tmp/log.csv
+```sh
+stet build
+python3 example/with_library.py tmp/main example/station.json --week 2027-01-11 --out tmp/log.csv
+```
+
+The first line builds the program as tmp/main. The second starts a stand-in server with made-up songs, sets `LIBRARY_URL` to it and runs the program, which takes a few seconds. For your own station, set `LIBRARY_URL` yourself and leave out `python3 example/with_library.py`.
 
 That saves the seven days from `--week` as CSV, with a row for each slot, and prints `Filled 978 of 978 slots.` An empty slot says why in the log's last column, and is also printed, in this form:
 
@@ -23,11 +27,12 @@ That saves the seven days from `--week` as CSV, with a row for each slot, and pr
 
 ## Going on from last week
 
-A week starts afresh unless `--after` names last week's log. Here are two weeks in a row:
+A week starts afresh unless `--after` names last week's log. Once the program is built, this fills two weeks in a row:
 
-    export LIBRARY_URL=http://127.0.0.1:8080
-    tmp/main example/station.json --week 2027-01-11 --out tmp/jan-11.csv
-    tmp/main example/station.json --week 2027-01-18 --after tmp/jan-11.csv --out tmp/jan-18.csv
+```sh
+python3 example/with_library.py tmp/main example/station.json --week 2027-01-11 --out tmp/jan-11.csv
+python3 example/with_library.py tmp/main example/station.json --week 2027-01-18 --after tmp/jan-11.csv --out tmp/jan-18.csv
+```
 
 Last week's rows count as the slots just before the new week, so the rules hold from Sunday into Monday. Each category starts with the songs that weren't played last week, and then has the others, longest rested first. One week's log can't say which of the unplayed songs has waited longest, so they go in this order:
 
